@@ -1,0 +1,71 @@
+// Reads one line from the client's side of a session as a command.
+
+pub type Command =
+  | hello  // EHLO or HELO
+  | mail(sender: Text)
+  | recipient(address: Text)
+  | start_data
+  | reset
+  | quit
+  | other  // A command that doesn't affect any message, such as NOOP.
+  | unrecognized
+
+// Returns the line's first word in capitals, and the rest of it.
+fn split_verb(line: [u8]) -> (Text, Text) {
+  text = line.utf8_lossy()
+  trimmed = text.trim()
+  end = trimmed.find_in(blanks) else trimmed.size
+  (trimmed[..end].upper_ascii(), trimmed[end..].trim())
+}
+
+const blanks = ascii_set(" \t")
+
+// This goes by the verb alone, because a lenient server may accept a sloppy argument, and then its
+// recipient mustn't go missing.
+pub fn parse(line: [u8]) -> Command {
+  (verb, argument) = split_verb(line)
+  match verb {
+    "EHLO" | "HELO" => :hello
+    "MAIL" => :mail(address_in(argument, "FROM"))
+    "RCPT" => :recipient(address_in(argument, "TO"))
+    "DATA" => :start_data
+    "RSET" => :reset
+    "QUIT" => :quit
+    "NOOP" | "VRFY" | "EXPN" | "HELP" | "ETRN" | "ONEX" | "VERB" => :other
+    else => if is_private_verb(verb) { :other } else { :unrecognized }
+  }
+}
+
+// Private commands, such as Postfix's XFORWARD, start with an X. A header such as "X-Mailer:" isn't
+// one of them.
+fn is_private_verb(verb: Str) -> Bool {
+  verb.starts_with("X") and verb.bytes.all(byte => byte.is_letter() or byte.is_digit())
+}
+
+fn strip_keyword(text: Str, keyword: Str) -> Str? {
+  from text
+
+  if text.first_bytes(keyword.size).equals_no_case_ascii(keyword) {
+    text[keyword.size..]
+  } else {
+    none
+  }
+}
+
+// Takes the address out of an argument such as "TO:<ann@example.org> NOTIFY=NEVER".
+fn address_in(argument: Str, keyword: Str) -> Text {
+  path = (strip_keyword(argument, keyword) else argument).trim().trim_prefix(":").trim()
+  if path.strip_prefix("<") is some(inside) { up_to(inside, '>') } else { up_to(path, ' ') }
+}
+
+// Returns what comes before the first `end` that isn't inside a quoted name.
+fn up_to(text: Str, end: Ascii) -> Text {
+  var is_quoted = false, is_escaped = false
+  for at, byte in text.bytes {
+    if byte == end and not is_quoted { return text[..at] }
+    if byte == '"' and not is_escaped { is_quoted = not is_quoted }
+    is_escaped = byte == '\\' and not is_escaped
+  }
+
+  text
+}

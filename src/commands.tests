@@ -1,0 +1,30 @@
+test "verbs are read in any case" {
+  expect parse(each("EHLO pc", "helo pc")) == :hello
+  expect parse(each("DATA", "data \r\n")) == :start_data
+  expect parse("Rset") == :reset and parse("quit\r\n") == :quit
+  expect parse(each("NOOP", "VRFY ann", "XFORWARD NAME=pc")) == :other
+}
+
+test "a line of a message isn't recognized" {
+  expect parse(each("", ".", "Subject: hi", "X-Mailer: pc", "DATABASE")) == :unrecognized
+}
+
+test "an address is read without its brackets and parameters" {
+  line = each(
+    "RCPT TO:<Ann@x.org>",
+    "rcpt to: <Ann@x.org> NOTIFY=NEVER\r\n",
+    "RCPT TO:Ann@x.org NOTIFY=NEVER",
+    "RCPT TO <Ann@x.org>",
+    "RCPT <Ann@x.org>",
+  )
+  expect parse(line) == :recipient("Ann@x.org")
+}
+
+test "unusual addresses are kept as they were written" {
+  address = each("", "jörg@x.org", `"a> b"@x.org`, `"a\">"@x.org`, `"a\\"@x.org`, "@hop:ann@x.org")
+  expect parse("MAIL FROM:<{address}> SIZE=9") == :mail(address)
+}
+
+test "a line with a RCPT verb always names a recipient" (argument: List<u8>) {
+  expect parse(concat(["RCPT ", argument])) is :recipient(_)
+}
