@@ -36,6 +36,21 @@ pub fn parse(line: [u8]) -> Command {
   }
 }
 
+// Judges text that might instead be part of a message, so it asks for more than `parse` does: a
+// line such as "Mail me the data" doesn't count.
+pub fn is_command(line: [u8]) -> Bool {
+  (_, argument) = split_verb(line)
+  match parse(line) {
+    :mail(_) => strip_keyword(argument, "FROM:") is not none
+    :recipient(_) => strip_keyword(argument, "TO:") is not none
+    :start_data | :reset | :quit => argument.is_empty()
+    :hello | :other => true
+    :unrecognized => false
+  }
+}
+
+pub fn starts_with_command(wire: [u8]) -> Bool { is_command(wire.trim_start().cut('\n').0) }
+
 // Private commands, such as Postfix's XFORWARD, start with an X. A header such as "X-Mailer:" isn't
 // one of them.
 fn is_private_verb(verb: Str) -> Bool {

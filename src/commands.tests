@@ -28,3 +28,8 @@ test "unusual addresses are kept as they were written" {
 test "a line with a RCPT verb always names a recipient" (argument: List<u8>) {
   expect parse(concat(["RCPT ", argument])) is :recipient(_)
 }
+
+test "prose that starts with a verb isn't judged to be a command" {
+  expect not is_command(each("Mail me the data", "Data is attached", "Quit it", "From: ann"))
+  expect is_command(each("MAIL FROM:<>", "rcpt to:<ann>", "DATA\r", "EHLO pc"))
+}

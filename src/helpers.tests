@@ -1,0 +1,2 @@
+// Builds one side of a session from lines that are separated by "|".
+pub fn wire(lines: Str) -> Text { lines.replace("|", "\r\n") + "\r\n" }

@@ -1,0 +1,16 @@
+// The reasons why a pair of files may not tell the whole story of a session.
+
+// No message quotes the client, since a line that wasn't understood could hold a password.
+pub table Kind     | message: Str {
+  cut_command      | "the file ends in the middle of a command"
+  cut_message      | "the file ends in the middle of this message"
+  not_a_command    | "this isn't a command, so the rest of the file wasn't read"
+  after_quit       | "the file goes on after QUIT, and the rest wasn't read"
+  no_reply         | "there's no reply to this, or to anything after it"
+  unreadable_reply | "this isn't a whole reply, so the rest of the file wasn't read"
+  spare_reply      | "there's no command for this reply, or for any after it"
+}
+
+pub type Side = client | server
+
+pub data Problem { kind: Kind, side: Side, line: Size }

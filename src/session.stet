@@ -1,0 +1,150 @@
+// Pairs each thing that the client sent with the server's reply to it.
+//
+// A server answers in order, so it makes no difference here how the commands were batched
+// (RFC 2920). But the two sides have to be read together, because it's the reply to DATA that says
+// whether a message or another command comes next.
+import ./commands { Command }
+import ./dots
+import ./problems { Problem }
+import ./replies { Reply }
+
+pub type Sent = command(Command) | dotted_message(bytes: List<u8>, is_finished: Bool)
+
+pub data Exchange { sent: Sent, reply: Reply? }
+
+pub data Session { exchanges: List<Exchange> = [], problems: List<Problem> = [] }
+
+// The first file doesn't start as a client does, or the second doesn't start as a server does.
+pub data NotSmtp { side: problems.Side }
+
+pub fn read_session(client: [u8], server: [u8]) -> Session {
+  parsed = replies.parse(server)
+  if parsed.unreadable_line == 1 { fail NotSmtp { side: :server } }
+
+  // A file that starts in the middle of a message mustn't be read as commands.
+  if not commands.starts_with_command(client) { fail NotSmtp { side: :client } }
+
+  // A file with no CR LF at all was typed or converted on Unix.
+  line_end: dots.LineEnd = if client.contains("\r\n") { :crlf } else { :lf }
+  var reader = Reader { client, line_end, server: parsed }
+  reader.skip_greeting()
+  while reader.at < client.size { reader.read_command() }
+  reader.finish()
+  take reader.session
+}
+
+type Reader {
+  client: [u8],
+  line_end: dots.LineEnd,
+  server: replies.Replies,
+  at: Size = 0,          // The first of the client's bytes that hasn't been read.
+  started_at: Size = 0,  // Where the command or the message that's being read began.
+  next_reply: Size = 0,
+  is_matching: Bool = true,  // False once no more replies can be matched.
+  session: Session = Session {},
+}
+
+// The greeting answers no command. A capture that started late has none.
+fn Reader.skip_greeting(edit self) {
+  if @server.all.first() is some(first) and (first.code == 220 or first.is_failure()) {
+    @next_reply = 1
+  }
+}
+
+fn Reader.read_command(edit self) {
+  @started_at = @at
+  (line, after) = @client[@at..].cut('\n')
+  @at = @client.size - (after?.size else 0)
+  command = commands.parse(line)
+
+  // Half an address would name the wrong person.
+  if after is none and command != :quit { return @stop(:cut_command) }
+  if line.trim().is_empty() { return @skip_blank_line() }
+
+  match command {
+    :start_data => @read_data()
+    :quit => @read_quit()
+    :unrecognized => @read_unrecognized()
+    :hello | :mail(_) | :recipient(_) | :reset | :other => _ = @exchange(:command(command))
+  }
+}
+
+// Some servers ignore a blank line, and others answer it with a syntax error.
+fn Reader.skip_blank_line(edit self) {
+  if @peek_reply() is some(reply) and 500 <= reply.code <= 502 { @next_reply += 1 }
+}
+
+fn Reader.read_data(edit self) {
+  reply = @exchange(:command(:start_data))
+
+  // With no reply to go by, what follows is taken for a message, so that its text can't be taken
+  // for commands.
+  if reply is some(refusal) and refusal.is_failure() { return }
+  _ = @exchange(@read_dotted_message())
+}
+
+fn Reader.read_dotted_message(edit self) -> Sent {
+  @started_at = @at
+  dots.Body { bytes, wire_size, is_finished } = dots.read_body(@client[@at..], @line_end)
+  @at += wire_size
+  if not is_finished { @report_client(:cut_message) }
+  :dotted_message(bytes, is_finished)
+}
+
+fn Reader.read_quit(edit self) {
+  // Many clients hang up without waiting for this reply.
+  if @peek_reply() is none { @is_matching = false }
+  _ = @exchange(:command(:quit))
+
+  @started_at = @at
+  if not @client[@at..].trim_start().is_empty() { @stop(:after_quit) }
+}
+
+// Only a reply shows that the server took such a line for a command.
+fn Reader.read_unrecognized(edit self) {
+  if @exchange(:command(:unrecognized)) is none { @stop(:not_a_command) }
+}
+
+fn Reader.finish(edit self) {
+  if @peek_reply() is some(reply) { @report_server(:spare_reply, reply.line) }
+}
+
+// Records what was sent with the next reply, and returns that reply.
+fn Reader.exchange(edit self, take sent: Sent) -> Reply? {
+  reply = @take_reply()
+  @session.exchanges.push(Exchange { sent, reply })
+  reply
+}
+
+fn Reader.peek_reply(self) -> Reply? {
+  if @is_matching { @server.all.get(@next_reply) } else { none }
+}
+
+fn Reader.take_reply(edit self) -> Reply? {
+  if not @is_matching { return none }
+  reply = @server.all.get(@next_reply) else {
+    if @server.unreadable_line is some(line) { @report_server(:unreadable_reply, line) }
+    @report_client(:no_reply)
+    @is_matching = false
+    return none
+  }
+
+  @next_reply += 1
+  reply
+}
+
+// Gives up on the rest of both files.
+fn Reader.stop(edit self, kind: problems.Kind) {
+  @report_client(kind)
+  @at = @client.size
+  @is_matching = false
+}
+
+fn Reader.report_client(edit self, kind: problems.Kind) {
+  line = 1 + @client[..@started_at].count(byte => byte == '\n')
+  @session.problems.push(Problem { kind, side: :client, line })
+}
+
+fn Reader.report_server(edit self, kind: problems.Kind, line: Size) {
+  @session.problems.push(Problem { kind, side: :server, line })
+}

@@ -1,0 +1,76 @@
+import ./helpers { wire }
+
+fn describe(exchange: Exchange) -> Text {
+  sent = match exchange.sent {
+    :command(:mail(address) | :recipient(address)) => address
+    :command(command) => "{command}"
+    :dotted_message(bytes, _) => "[{bytes.utf8_lossy().replace("\r\n", "|")}]"
+  }
+
+  if exchange.reply is some(reply) { "{sent} {reply.code}" } else { "{sent} ?" }
+}
+
+// Describes each exchange, and then each problem.
+fn pairs_in(client: Str, server: Str) -> Text {
+  session = read_session(client, server)
+  problems = session.problems.map(it => "{it.kind} at {it.side} {it.line}")
+  (session.exchanges.map(describe) + problems).join(", ")
+}
+
+fn pairs(client: Str, server: Str) -> Text { pairs_in(wire(client), wire(server)) }
+
+test "batched commands are matched to multiline replies" {
+  expect pairs(
+    "EHLO pc|MAIL FROM:<me>|RCPT TO:<a>|RCPT TO:<b>|DATA|hi|.|QUIT",
+    "220-mx|220 ready|250-mx|250 PIPELINING|250 ok|550-no|550-such|550 user|251 ok|354 go|250 ok|221",
+  ) == "hello 250, me 250, a 550, b 251, start_data 354, [hi|] 250, quit 221"
+}
+
+test "commands inside a message are only text" {
+  expect pairs("DATA|RCPT TO:<a>|..|QUIT|.|RSET", "220|354|250|250")
+    == "start_data 354, [RCPT TO:<a>|.|QUIT|] 250, reset 250"
+}
+
+test "a refused DATA is followed by commands" {
+  expect pairs("DATA|RSET|DATA|hi|.", "220|554|250|354|250")
+    == "start_data 554, reset 250, start_data 354, [hi|] 250"
+}
+
+test "a DATA with no reply is followed by a message" {
+  expect pairs("DATA|RCPT TO:<a>|.|QUIT", "220")
+    == "start_data ?, [RCPT TO:<a>|] ?, quit ?, no_reply at client 1"
+}
+
+test "the greeting and the reply to QUIT may be missing" {
+  expect pairs("HELO pc|QUIT", "250") == "hello 250, quit ?"
+}
+
+test "files without CRs are read too" {
+  expect pairs_in("DATA\n..a\n.\nQUIT", "220\n354\n250\n221")
+    == "start_data 354, [.a\n] 250, quit 221"
+}
+
+test "a blank line has a reply only if the server complained" {
+  expect pairs("NOOP||RSET", each("220|250|250", "220|250|500|250")) == "other 250, reset 250"
+}
+
+test "an unrecognized line counts as a command only if it was answered" {
+  expect pairs("NOOP|oops|RSET", "220|250|500|250") == "other 250, unrecognized 500, reset 250"
+  expect pairs("NOOP|oops|RCPT TO:<a>", "220|250")
+    == "other 250, unrecognized ?, no_reply at client 2, not_a_command at client 2"
+}
+
+test "a file that's cut short or damaged is reported" {
+  expect pairs_in("NOOP\r\nRCPT TO:<an", wire("220|250|250"))
+    == "other 250, cut_command at client 2"
+  expect pairs("DATA|hi", "220|354|250") == "start_data 354, [hi|] 250, cut_message at client 2"
+  expect pairs("NOOP", "220|250|250") == "other 250, spare_reply at server 3"
+  expect pairs("NOOP|RSET", "220|250|250-ok")
+    == "other 250, reset ?, unreadable_reply at server 3, no_reply at client 2"
+  expect pairs("QUIT|EHLO pc", "220|221|220|250") == "quit 221, after_quit at client 2"
+}
+
+test "files that aren't the two sides of a session are refused" {
+  expect pairs("220 ready", "EHLO pc") fails NotSmtp { side: :server }
+  expect pairs(each("", "Subject: hi|RCPT TO:<a>|."), "250") fails NotSmtp { side: :client }
+}
