@@ -1,0 +1,89 @@
+// Groups a session's exchanges into mail transactions: a sender, the recipients and a message. This
+// only collects the evidence, which outcomes.stet then judges.
+import ./replies { Reply }
+import ./session { Exchange }
+
+// A MAIL or RCPT command.
+pub data Request { address: Text, reply: Reply? }
+
+pub data Message {
+  bytes: List<u8> = [],
+  is_finished: Bool = false,
+  replies: List<Reply?> = [],  // One for each piece that the message was sent in.
+}
+
+// A refused DATA concerns only the recipients who had been named by then.
+pub data RefusedData { reply: Reply, recipient_count: Size }
+
+// How a transaction ended, which matters if its message was never finished.
+pub type Ending = not_seen | abandoned
+
+pub data Transaction {
+  sender: Request? = none,  // This is none if the client left out MAIL.
+  recipients: List<Request> = [],
+  message: Message? = none,
+  refused_data: RefusedData? = none,
+  ending: Ending = :not_seen,
+}
+
+pub fn group(exchanges: [Exchange]) -> List<Transaction> {
+  var grouper = Grouper {}
+  for exchange in exchanges { grouper.add(exchange) }
+  grouper.close(:not_seen)
+  take grouper.closed
+}
+
+type Grouper { closed: List<Transaction> = [], open: Transaction = Transaction {} }
+
+fn Grouper.add(edit self, exchange: Exchange) {
+  from exchange
+
+  reply = exchange.reply
+  match exchange.sent {
+    :command(:mail(address)) => @add_sender(Request { address, reply })
+    :command(:recipient(address)) => @open.recipients.push(Request { address, reply })
+    :command(:start_data) => if failure_in(reply) is some(refusal) {
+      // The transaction stays open, since the client may try DATA again.
+      @open.refused_data = RefusedData { reply: refusal, recipient_count: @open.recipients.size }
+    }
+    :command(:hello | :reset) => if failure_in(reply) is none { @close(:abandoned) }
+    :command(:quit) => @close(:abandoned)
+    :command(:other | :unrecognized) => {}
+    :dotted_message(bytes, is_finished) => @add_piece(bytes, is_finished, reply)
+  }
+}
+
+fn Grouper.add_sender(edit self, take sender: Request) {
+  if failure_in(sender.reply) is some(refusal) and @open.survives_mail(refusal) { return }
+  @close(if sender.reply is none { :not_seen } else { :abandoned })
+  @open.sender = sender
+}
+
+// A server that refuses a MAIL in the middle of a transaction carries on with that transaction.
+// After a refused DATA, though, it may have dropped it, unless it says "bad sequence" (503).
+fn Transaction.survives_mail(self, refusal: Reply) -> Bool {
+  some(reply) = @sender?.reply else return false
+  reply.is_success() and (refusal.code == 503 or (@refused_data is none and @message is none))
+}
+
+fn Grouper.add_piece(edit self, bytes: [u8], is_final: Bool, reply: Reply?) {
+  from reply
+
+  @open.message = Message { bytes, is_finished: is_final, replies: [reply] }
+  if is_final { @close(:not_seen) }
+}
+
+fn Grouper.close(edit self, ending: Ending) {
+  var transaction = replace(edit @open, Transaction {})
+  if transaction.is_empty() { return }
+  transaction.ending = ending
+  @closed.push(transaction)
+}
+
+fn Transaction.is_empty(self) -> Bool {
+  @sender is none and @recipients.is_empty() and @message is none
+}
+
+fn failure_in(reply: Reply?) -> Reply? {
+  if (try reply).is_failure() { reply } else { none }
+}

@@ -1,0 +1,47 @@
+import ./helpers { wire }
+
+fn describe(transaction: Transaction) -> Text {
+  var parts: List<Text> = ["{transaction.sender?.address else "nobody"} to"]
+  for recipient in transaction.recipients { parts.push(recipient.address) }
+  parts.push(match transaction.message {
+    some(message) => "[{message.bytes.utf8_lossy().replace("\r\n", "|")}]"
+    none => "{transaction.ending}"
+  })
+
+  parts.join(" ")
+}
+
+fn grouped(client: Str, server: Str) -> Text {
+  group(session.read_session(wire(client), wire(server)).exchanges).map(describe).join(", ")
+}
+
+test "each message has its own sender and recipients" {
+  expect grouped(
+    "MAIL FROM:<x>|RCPT TO:<a>|RCPT TO:<a>|DATA|1|.|MAIL FROM:<y>|RCPT TO:<b>|DATA|2|.|QUIT",
+    "250|250|250|354|250|250|250|354|250|221",
+  ) == "x to a a [1|], y to b [2|]"
+}
+
+test "recipients don't carry over a fresh start" {
+  restart = each("RSET", "EHLO pc", "MAIL FROM:<y>")
+  expect grouped("MAIL FROM:<x>|RCPT TO:<a>|{restart}|DATA|1|.", "250|250|250|354|250")
+    == "x to a abandoned, {if restart.starts_with("MAIL") { "y" } else { "nobody" }} to [1|]"
+}
+
+test "a refused command leaves the transaction as it was" {
+  refused = each("RSET", "EHLO pc", "MAIL FROM:<y>", "DATA")
+  expect grouped(
+    "MAIL FROM:<x>|RCPT TO:<a>|{refused}|RCPT TO:<b>|DATA|1|.",
+    "250|250|501|250|354|250",
+  ) == "x to a b [1|]"
+}
+
+test "a MAIL after a refused DATA starts afresh, unless it's out of sequence" {
+  client = "MAIL FROM:<x>|RCPT TO:<a>|DATA|MAIL FROM:<y>|RCPT TO:<b>"
+  expect grouped(client, "250|550|554|451|503") == "x to a abandoned, y to b not_seen"
+  expect grouped(client, "250|550|554|503|250") == "x to a b not_seen"
+}
+
+test "a session without mail has no transactions" {
+  expect grouped("EHLO pc|DATA|RSET|QUIT", "250|503|250|221") == ""
+}
