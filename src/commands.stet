@@ -49,7 +49,10 @@ pub fn is_command(line: [u8]) -> Bool {
   }
 }
 
-pub fn starts_with_command(wire: [u8]) -> Bool { is_command(wire.trim_start().cut('\n').0) }
+// Returns the first line that isn't blank.
+pub fn first_line(wire: [u8]) -> [u8] { wire.trim_start().cut('\n').0 }
+
+pub fn starts_with_command(wire: [u8]) -> Bool { is_command(first_line(wire)) }
 
 // Private commands, such as Postfix's XFORWARD, start with an X. A header such as "X-Mailer:" isn't
 // one of them.

@@ -13,6 +13,8 @@ pub fn Reply.is_success(self) -> Bool { @code < 300 }
 // A failure is either temporary (4xx) or permanent (5xx).
 pub fn Reply.is_failure(self) -> Bool { @code >= 400 }
 
+pub type Failure = Reply where it.code >= 400
+
 // Returns the text of each line, without its code.
 pub fn Reply.texts(self) -> List<Text> {
   @wire.utf8_lossy().lines().map(line => Text(line[min(4, line.size)..].trim()))

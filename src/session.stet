@@ -44,11 +44,12 @@ type Reader {
   session: Session = Session {},
 }
 
-// The greeting answers no command. A capture that started late has none.
+// The greeting answers no command. A capture that started late has none, so a failure is only taken
+// for one if the client's side is at its start too.
 fn Reader.skip_greeting(edit self) {
-  if @server.all.first() is some(first) and (first.code == 220 or first.is_failure()) {
-    @next_reply = 1
-  }
+  first = @server.all.first() else return
+  is_at_start = commands.parse(commands.first_line(@client)) is :hello | :quit
+  if first.code == 220 or (first.is_failure() and is_at_start) { @next_reply = 1 }
 }
 
 fn Reader.read_command(edit self) {

@@ -45,6 +45,11 @@ test "the greeting and the reply to QUIT may be missing" {
   expect pairs("HELO pc|QUIT", "250") == "hello 250, quit ?"
 }
 
+test "a failure may be the greeting, or the first reply of a late capture" {
+  expect pairs("EHLO pc|QUIT", "554|503|221") == "hello 503, quit 221"
+  expect pairs("MAIL FROM:<me>|QUIT", "554|221") == "me 554, quit 221"
+}
+
 test "files without CRs are read too" {
   expect pairs_in("DATA\n..a\n.\nQUIT", "220\n354\n250\n221")
     == "start_data 354, [.a\n] 250, quit 221"

@@ -1,6 +1,6 @@
 // Groups a session's exchanges into mail transactions: a sender, the recipients and a message. This
 // only collects the evidence, which outcomes.stet then judges.
-import ./replies { Reply }
+import ./replies { Failure, Reply }
 import ./session { Exchange }
 
 // A MAIL or RCPT command.
@@ -13,7 +13,7 @@ pub data Message {
 }
 
 // A refused DATA concerns only the recipients who had been named by then.
-pub data RefusedData { reply: Reply, recipient_count: Size }
+pub data RefusedData { reply: Failure, recipient_count: Size }
 
 // How a transaction ended, which matters if its message was never finished.
 pub type Ending = not_seen | abandoned

@@ -1,0 +1,114 @@
+// Decides what became of each recipient of a transaction.
+import ./replies { Failure, Reply }
+import ./transactions { Message, Request, Transaction }
+
+pub type Outcome = accepted | deferred | refused | abandoned | unknown
+
+// The part of the transaction that settled an outcome.
+pub type Stage = sender | address | message
+
+pub data Verdict { address: Text, outcome: Outcome, stage: Stage, reply: Reply? }
+
+pub fn judge(transaction: Transaction) -> List<Verdict> {
+  claim result.size == transaction.recipients.size
+  claim every at, recipient in transaction.recipients { result[at].address == recipient.address }
+
+  // A recipient is accepted exactly when both the address and the finished message were.
+  claim every at, recipient in transaction.recipients {
+    (result[at].outcome == :accepted)
+      == (has_class(recipient.reply, 2) and was_taken(transaction.message))
+  }
+
+  // Nobody is told that mail was deferred or refused without a reply of that kind to show for it.
+  claim every verdict in result {
+    (verdict.outcome == :deferred) == has_class(verdict.reply, 4)
+      and (verdict.outcome == :refused) == has_class(verdict.reply, 5)
+  }
+
+  // A message's fate is the same for everyone, and it may have many chunks to go through.
+  fate = fate_of(transaction.message)
+  var verdicts = List<Verdict>()
+  for at in 0..transaction.recipients.size { verdicts.push(judge_recipient(transaction, at, fate)) }
+  verdicts
+}
+
+type Fate = taken(Reply) | failed(Failure) | unanswered | unfinished
+
+// The first piece that wasn't accepted settles it, because a server answers the pieces that were
+// already on their way with a mere "bad sequence".
+fn fate_of(sent: Message?) -> Fate {
+  claim (result is :taken(_)) == was_taken(sent)
+  claim if result is :taken(reply) { has_class(reply, 2) }
+
+  message = sent else return :unfinished
+  for answer in message.replies {
+    reply = answer else return :unanswered
+    if reply.is_failure() { return :failed(reply) }
+    if not reply.is_success() { return :unanswered }
+  }
+
+  if message.is_finished and message.replies.last() is some(some(last)) { return :taken(last) }
+  :unfinished
+}
+
+fn judge_recipient(transaction: Transaction, at: Size, fate: Fate) -> Verdict {
+  recipient = transaction.recipients[at]
+  address = recipient.address
+  if not (recipient.reply is some(reply) and reply.is_success()) {
+    return judge_unaccepted_address(transaction.sender, recipient)
+  }
+
+  match fate {
+    :taken(reply) => Verdict { address, outcome: :accepted, stage: :message, reply }
+    :failed(reply) => failure(address, :message, reply)
+    :unanswered => unsettled(address, :unknown, :message)
+    :unfinished => judge_unfinished_message(transaction, at)
+  }
+}
+
+fn judge_unaccepted_address(sender: Request?, recipient: Request) -> Verdict {
+  // Recipients who were batched behind a failed MAIL get a permanent "bad sequence", even if the
+  // failure was temporary. It's the reply to MAIL that says whether to try them again.
+  if sender?.reply is some(reply) and reply.is_failure() {
+    failure(recipient.address, :sender, reply)
+  } else if recipient.reply is some(reply) and reply.is_failure() {
+    failure(recipient.address, :address, reply)
+  } else {
+    unsettled(recipient.address, :unknown, :address)
+  }
+}
+
+fn judge_unfinished_message(transaction: Transaction, at: Size) -> Verdict {
+  address = transaction.recipients[at].address
+  if transaction.message is none
+      and transaction.refused_data is some(refused)
+      and at < refused.recipient_count {
+    return failure(address, :message, refused.reply)
+  }
+
+  match transaction.ending {
+    :abandoned => unsettled(address, :abandoned, :message)
+    :not_seen => unsettled(address, :unknown, :message)
+  }
+}
+
+fn failure(address: Str, stage: Stage, reply: Failure) -> Verdict {
+  Verdict { address, outcome: if reply.code < 500 { :deferred } else { :refused }, stage, reply }
+}
+
+fn unsettled(address: Str, outcome: Outcome, stage: Stage) -> Verdict {
+  Verdict { address, outcome, stage, reply: none }
+}
+
+// Whether there's a reply, and its code starts with this digit.
+pub spec fn has_class(answer: Reply?, digit: Int) -> Bool {
+  answer is some(reply) and reply.code / 100 == digit
+}
+
+// Whether the message was sent to its end, and the server accepted every piece of it.
+pub spec fn was_taken(sent: Message?) -> Bool {
+  sent is some(message)
+    and message.is_finished
+    and message.replies.size > 0
+    and every reply in message.replies { has_class(reply, 2) }
+}
