@@ -1,7 +1,7 @@
 // Reads one line from the client's side of a session as a command.
 
 pub type Command =
-  | hello  // EHLO or HELO
+  | hello(is_extended: Bool)  // EHLO or HELO
   | mail(sender: Text)
   | recipient(address: Text)
   | start_data
@@ -25,7 +25,8 @@ const blanks = ascii_set(" \t")
 pub fn parse(line: [u8]) -> Command {
   (verb, argument) = split_verb(line)
   match verb {
-    "EHLO" | "HELO" => :hello
+    "EHLO" => :hello(true)
+    "HELO" => :hello(false)
     "MAIL" => :mail(address_in(argument, "FROM"))
     "RCPT" => :recipient(address_in(argument, "TO"))
     "DATA" => :start_data
@@ -44,7 +45,7 @@ pub fn is_command(line: [u8]) -> Bool {
     :mail(_) => strip_keyword(argument, "FROM:") is not none
     :recipient(_) => strip_keyword(argument, "TO:") is not none
     :start_data | :reset | :quit => argument.is_empty()
-    :hello | :other => true
+    :hello(_) | :other => true
     :unrecognized => false
   }
 }

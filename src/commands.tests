@@ -1,5 +1,5 @@
 test "verbs are read in any case" {
-  expect parse(each("EHLO pc", "helo pc")) == :hello
+  expect parse("EHLO pc") == :hello(true) and parse("helo pc") == :hello(false)
   expect parse(each("DATA", "data \r\n")) == :start_data
   expect parse("Rset") == :reset and parse("quit\r\n") == :quit
   expect parse(each("NOOP", "VRFY ann", "XFORWARD NAME=pc")) == :other

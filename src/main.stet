@@ -5,6 +5,7 @@
 import cli
 import io
 import system
+import ./extensions { Offer }
 import ./problems { Side }
 import ./report
 import ./session
@@ -49,11 +50,12 @@ fn save_messages(path: Path, all: [Transaction]) {
   }
 }
 
-fn print_report(all: [Transaction]) {
+fn print_report(offers: [Offer], all: [Transaction]) {
   io.with_stdout(add => {
+    add(report.describe_offers(offers))
     if all.is_empty() { add("No messages were found.\n") }
     for at, transaction in all {
-      if at > 0 { add("\n") }
+      if at > 0 or not offers.is_empty() { add("\n") }
       add(report.describe_transaction(at + 1, transaction))
     }
   })
@@ -70,7 +72,7 @@ fn run(options: Options) -> u8 {
 
   all = transactions.group(found.exchanges)
   save_messages(options.folder.path(), all) catch e { fail Failure.write_failed(e.unquoted()) }
-  print_report(all) catch e {
+  print_report(found.offers, all) catch e {
     fail Failure.write_failed("the table is incomplete: {e.text()}")
   }
 

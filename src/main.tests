@@ -62,6 +62,13 @@ test "an address or a reply can't control the terminal or widen the table" with 
   })
 }
 
+test "the extensions are listed first" with scenarios {
+  with_session("EHLO pc|HELO pc|MAIL FROM:<x>", "220|250-mx|250-DSN|250 SIZE 9|250|250", () => {
+    expect run_command("c s out").stdout
+      .starts_with("Extensions offered: DSN, SIZE 9\nExtensions offered later: none\n\nMessage 1 ")
+  })
+}
+
 test "a session without mail says so" with scenarios {
   with_session("NOOP|QUIT", "220|250|221", () => {
     expect run_command("c s out") == CommandResult { stdout: "No messages were found.\n" }

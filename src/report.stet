@@ -1,6 +1,7 @@
 // Words the table of recipients. All that comes from the session is made safe for a terminal here.
 import printf
 import unicode
+import ./extensions { Offer }
 import ./outcomes { Outcome, Verdict }
 import ./replies { Reply }
 import ./transactions { Message, Transaction }
@@ -9,6 +10,17 @@ import ./transactions { Message, Transaction }
 // would open as if it were whole.
 pub fn file_name(number: Int, message: Message) -> Text {
   "message-{number.zero_pad(3)}.{if message.is_finished { "eml" } else { "partial" }}"
+}
+
+pub fn describe_offers(offers: [Offer]) -> Text {
+  var text = ""
+  for at, offer in offers {
+    list = if offer.entries.is_empty() { "none" } else { offer.entries.join(", ") }
+    label = if at == 0 { "Extensions offered" } else { "Extensions offered later" }
+    text.add("{label}: {printf.replace_control_chars(list)}\n")
+  }
+
+  text
 }
 
 pub fn describe_transaction(number: Int, transaction: Transaction) -> Text {

@@ -5,6 +5,7 @@
 // whether a message or another command comes next.
 import ./commands { Command }
 import ./dots
+import ./extensions { Offer }
 import ./problems { Problem }
 import ./replies { Reply }
 
@@ -12,7 +13,11 @@ pub type Sent = command(Command) | dotted_message(bytes: List<u8>, is_finished: 
 
 pub data Exchange { sent: Sent, reply: Reply? }
 
-pub data Session { exchanges: List<Exchange> = [], problems: List<Problem> = [] }
+pub data Session {
+  exchanges: List<Exchange> = [],
+  offers: List<Offer> = [],  // One for each time that the extensions changed.
+  problems: List<Problem> = [],
+}
 
 // The first file doesn't start as a client does, or the second doesn't start as a server does.
 pub data NotSmtp { side: problems.Side }
@@ -48,7 +53,7 @@ type Reader {
 // for one if the client's side is at its start too.
 fn Reader.skip_greeting(edit self) {
   first = @server.all.first() else return
-  is_at_start = commands.parse(commands.first_line(@client)) is :hello | :quit
+  is_at_start = commands.parse(commands.first_line(@client)) is :hello(_) | :quit
   if first.code == 220 or (first.is_failure() and is_at_start) { @next_reply = 1 }
 }
 
@@ -63,16 +68,25 @@ fn Reader.read_command(edit self) {
   if line.trim().is_empty() { return @skip_blank_line() }
 
   match command {
+    :hello(is_extended) => @read_hello(is_extended)
     :start_data => @read_data()
     :quit => @read_quit()
     :unrecognized => @read_unrecognized()
-    :hello | :mail(_) | :recipient(_) | :reset | :other => _ = @exchange(:command(command))
+    :mail(_) | :recipient(_) | :reset | :other => _ = @exchange(:command(command))
   }
 }
 
 // Some servers ignore a blank line, and others answer it with a syntax error.
 fn Reader.skip_blank_line(edit self) {
   if @peek_reply() is some(reply) and 500 <= reply.code <= 502 { @next_reply += 1 }
+}
+
+// A successful HELO withdraws the extensions, and a refused greeting changes nothing.
+fn Reader.read_hello(edit self, is_extended: Bool) {
+  reply = @exchange(:command(:hello(is_extended))) else return
+  if not reply.is_success() { return }
+  offer = if is_extended { extensions.offered_in(reply) } else { Offer {} }
+  if @session.offers.last() != offer { @session.offers.push(offer) }
 }
 
 fn Reader.read_data(edit self) {

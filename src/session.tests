@@ -3,6 +3,7 @@ import ./helpers { wire }
 fn describe(exchange: Exchange) -> Text {
   sent = match exchange.sent {
     :command(:mail(address) | :recipient(address)) => address
+    :command(:hello(_)) => "hello"
     :command(command) => "{command}"
     :dotted_message(bytes, _) => "[{bytes.utf8_lossy().replace("\r\n", "|")}]"
   }
@@ -78,4 +79,16 @@ test "a file that's cut short or damaged is reported" {
 test "files that aren't the two sides of a session are refused" {
   expect pairs("220 ready", "EHLO pc") fails NotSmtp { side: :server }
   expect pairs(each("", "Subject: hi|RCPT TO:<a>|."), "250") fails NotSmtp { side: :client }
+}
+
+fn offers(client: Str, server: Str) -> List<Text> {
+  read_session(wire(client), wire(server)).offers.map(offer => offer.entries.join(","))
+}
+
+test "extensions are learned from each EHLO that succeeds" {
+  expect offers("EHLO pc", "220|250-CHUNKING|250-size 10|250-Auth plain|250 ")
+    == ["SIZE 10,AUTH plain"]
+  expect offers("EHLO pc|HELO pc", "220|502-no|502 SIZE|250-mx|250 SIZE") == [""]
+  expect offers("EHLO pc|EHLO pc|EHLO pc", "220|250-mx|250 DSN|250-mx|250 DSN|250 mx")
+    == ["DSN", ""]
 }

@@ -46,7 +46,7 @@ fn Grouper.add(edit self, exchange: Exchange) {
       // The transaction stays open, since the client may try DATA again.
       @open.refused_data = RefusedData { reply: refusal, recipient_count: @open.recipients.size }
     }
-    :command(:hello | :reset) => if failure_in(reply) is none { @close(:abandoned) }
+    :command(:hello(_) | :reset) => if failure_in(reply) is none { @close(:abandoned) }
     :command(:quit) => @close(:abandoned)
     :command(:other | :unrecognized) => {}
     :dotted_message(bytes, is_finished) => @add_piece(bytes, is_finished, reply)
