@@ -5,10 +5,13 @@ pub type Command =
   | mail(sender: Text)
   | recipient(address: Text)
   | start_data
+  | start_chunk(Chunk?)  // BDAT, with none if its arguments can't be read
   | reset
   | quit
   | other  // A command that doesn't affect any message, such as NOOP.
   | unrecognized
+
+pub data Chunk { size: Int, is_last: Bool } where size >= 0
 
 // Returns the line's first word in capitals, and the rest of it.
 fn split_verb(line: [u8]) -> (Text, Text) {
@@ -30,6 +33,7 @@ pub fn parse(line: [u8]) -> Command {
     "MAIL" => :mail(address_in(argument, "FROM"))
     "RCPT" => :recipient(address_in(argument, "TO"))
     "DATA" => :start_data
+    "BDAT" => :start_chunk(parse_chunk(argument))
     "RSET" => :reset
     "QUIT" => :quit
     "NOOP" | "VRFY" | "EXPN" | "HELP" | "ETRN" | "ONEX" | "VERB" => :other
@@ -45,6 +49,7 @@ pub fn is_command(line: [u8]) -> Bool {
     :mail(_) => strip_keyword(argument, "FROM:") is not none
     :recipient(_) => strip_keyword(argument, "TO:") is not none
     :start_data | :reset | :quit => argument.is_empty()
+    :start_chunk(chunk) => chunk is not none
     :hello(_) | :other => true
     :unrecognized => false
   }
@@ -59,6 +64,16 @@ pub fn starts_with_command(wire: [u8]) -> Bool { is_command(first_line(wire)) }
 // one of them.
 fn is_private_verb(verb: Str) -> Bool {
   verb.starts_with("X") and verb.bytes.all(byte => byte.is_letter() or byte.is_digit())
+}
+
+fn parse_chunk(argument: Str) -> Chunk? {
+  (digits, is_last) = match argument.words().list() {
+    [count] => (count, false)
+    [count, word] if word.equals_no_case_ascii("LAST") => (count, true)
+    else => return none
+  }
+
+  Chunk { size: try Int.of(try digits.to_u64()), is_last }
 }
 
 fn strip_keyword(text: Str, keyword: Str) -> Str? {

@@ -33,3 +33,10 @@ test "prose that starts with a verb isn't judged to be a command" {
   expect not is_command(each("Mail me the data", "Data is attached", "Quit it", "From: ann"))
   expect is_command(each("MAIL FROM:<>", "rcpt to:<ann>", "DATA\r", "EHLO pc"))
 }
+
+test "BDAT takes a count, and LAST or nothing" {
+  expect parse("BDAT 007") == :start_chunk(Chunk { size: 7, is_last: false })
+  expect parse("bdat 0 last\r") == :start_chunk(Chunk { size: 0, is_last: true })
+  arguments = each("", "-1", "+1", "1 FIRST", "1 LAST LAST", "9223372036854775808", "9".repeat(30))
+  expect parse("BDAT {arguments}") == :start_chunk(none)
+}

@@ -13,3 +13,5 @@ fn as_entry(text: Text) -> Text {
   keyword = text.cut(' ').0
   keyword.upper_ascii() + text[keyword.size..]
 }
+
+pub fn Offer.has(self, keyword: Str) -> Bool { @entries.any(entry => entry.cut(' ').0 == keyword) }

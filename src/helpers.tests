@@ -1,2 +1,4 @@
 // Builds one side of a session from lines that are separated by "|".
 pub fn wire(lines: Str) -> Text { lines.replace("|", "\r\n") + "\r\n" }
+
+pub fn unwire(bytes: [u8]) -> Text { bytes.utf8_lossy().replace("\r\n", "|") }

@@ -55,3 +55,16 @@ test "a message that's unfinished or unanswered isn't accepted" {
     == "a unknown at message, b unknown at message"
   expect judged(whole, "250|250|250|354") == "a unknown at message, b unknown at message"
 }
+
+test "a message in chunks is accepted only if all of them were" {
+  chunked = "MAIL FROM:<x>|RCPT TO:<a>|BDAT 3|1|BDAT 3 LAST|2|QUIT"
+  expect judged(chunked, "250|250|250|250|221") == "a accepted at message 250"
+  expect judged(chunked, "250|250|250|554|221") == "a refused at message 554"
+  expect judged(chunked, "250|250|452|{each(250, 503)}|221") == "a deferred at message 452"
+  expect judged(chunked, "250|250|250") == "a unknown at message"
+}
+
+test "accepted chunks aren't a message until the last is whole" {
+  expect judged("RCPT TO:<a>|BDAT 3|1|RSET", "250|250|250") == "a abandoned at message"
+  expect judged("RCPT TO:<a>|BDAT 4 LAST|1", "250|250") == "a unknown at message"
+}

@@ -5,6 +5,9 @@ pub table Kind     | message: Str {
   cut_command      | "the file ends in the middle of a command"
   cut_message      | "the file ends in the middle of this message"
   not_a_command    | "this isn't a command, so the rest of the file wasn't read"
+  bad_chunk        | "this BDAT can't be read, so the rest of the file wasn't read"
+  wrong_count      | "no command follows this chunk, so its count is wrong, and the rest of the file wasn't read"
+  text_as_commands | "the server took this message's text for commands, so its later replies weren't used"
   after_quit       | "the file goes on after QUIT, and the rest wasn't read"
   no_reply         | "there's no reply to this, or to anything after it"
   unreadable_reply | "this isn't a whole reply, so the rest of the file wasn't read"

@@ -3,13 +3,16 @@
 // A server answers in order, so it makes no difference here how the commands were batched
 // (RFC 2920). But the two sides have to be read together, because it's the reply to DATA that says
 // whether a message or another command comes next.
-import ./commands { Command }
+import ./commands { Chunk, Command }
 import ./dots
 import ./extensions { Offer }
 import ./problems { Problem }
 import ./replies { Reply }
 
-pub type Sent = command(Command) | dotted_message(bytes: List<u8>, is_finished: Bool)
+pub type Sent =
+  | command(Command)
+  | dotted_message(bytes: List<u8>, is_finished: Bool)
+  | chunk(bytes: [u8], finishes_message: Bool)
 
 pub data Exchange { sent: Sent, reply: Reply? }
 
@@ -70,6 +73,8 @@ fn Reader.read_command(edit self) {
   match command {
     :hello(is_extended) => @read_hello(is_extended)
     :start_data => @read_data()
+    :start_chunk(some(chunk)) => @read_chunk(chunk)
+    :start_chunk(none) => @stop(:bad_chunk)
     :quit => @read_quit()
     :unrecognized => @read_unrecognized()
     :mail(_) | :recipient(_) | :reset | :other => _ = @exchange(:command(command))
@@ -106,6 +111,43 @@ fn Reader.read_dotted_message(edit self) -> Sent {
   :dotted_message(bytes, is_finished)
 }
 
+// A chunk follows its BDAT whatever the reply is, and the two have one reply (RFC 3030).
+fn Reader.read_chunk(edit self, chunk: Chunk) {
+  bytes = @take_bytes(chunk.size)
+  is_whole = bytes.size == chunk.size
+  if not is_whole { @report_client(:cut_message) }
+  reply = @exchange(:chunk(bytes, chunk.is_last and is_whole))
+
+  if reply is some(refusal) and chunk.size > 0 and @lacks_chunking(refusal) {
+    @stop_matching(:text_as_commands)
+  }
+
+  // If the count was too small, or the file's line ends were converted, this is still the message.
+  rest = @client[@at..]
+  if not rest.trim_start().is_empty() and not commands.starts_with_command(rest) {
+    @stop(:wrong_count)
+  }
+}
+
+fn Reader.take_bytes(edit self, count: Int) -> [u8] {
+  require count >= 0
+
+  // A chunk is exactly the counted bytes, or all that's left, and the reading goes on after them.
+  claim @at == min(old @at + count, @client.size) and result == (old @client)[old @at..@at]
+
+  bytes = @client[@at..].first_items(count)
+  @at += bytes.size
+  bytes
+}
+
+// A server that doesn't know BDAT doesn't skip the chunk, and answers its lines in its own way.
+fn Reader.lacks_chunking(self, reply: Reply) -> Bool {
+  match @session.offers.last() {
+    some(offer) => reply.is_failure() and not offer.has("CHUNKING")
+    none => reply.code is 500 | 502
+  }
+}
+
 fn Reader.read_quit(edit self) {
   // Many clients hang up without waiting for this reply.
   if @peek_reply() is none { @is_matching = false }
@@ -139,8 +181,7 @@ fn Reader.take_reply(edit self) -> Reply? {
   if not @is_matching { return none }
   reply = @server.all.get(@next_reply) else {
     if @server.unreadable_line is some(line) { @report_server(:unreadable_reply, line) }
-    @report_client(:no_reply)
-    @is_matching = false
+    @stop_matching(:no_reply)
     return none
   }
 
@@ -148,11 +189,16 @@ fn Reader.take_reply(edit self) -> Reply? {
   reply
 }
 
+// Gives up on the rest of the server's file. The client's messages can still be extracted.
+fn Reader.stop_matching(edit self, kind: problems.Kind) {
+  @report_client(kind)
+  @is_matching = false
+}
+
 // Gives up on the rest of both files.
 fn Reader.stop(edit self, kind: problems.Kind) {
-  @report_client(kind)
+  @stop_matching(kind)
   @at = @client.size
-  @is_matching = false
 }
 
 fn Reader.report_client(edit self, kind: problems.Kind) {

@@ -1,11 +1,12 @@
-import ./helpers { wire }
+import ./helpers { unwire, wire }
 
 fn describe(exchange: Exchange) -> Text {
   sent = match exchange.sent {
     :command(:mail(address) | :recipient(address)) => address
     :command(:hello(_)) => "hello"
     :command(command) => "{command}"
-    :dotted_message(bytes, _) => "[{bytes.utf8_lossy().replace("\r\n", "|")}]"
+    :dotted_message(bytes, _) => "[{unwire(bytes)}]"
+    :chunk(bytes, _) => "({unwire(bytes)})"
   }
 
   if exchange.reply is some(reply) { "{sent} {reply.code}" } else { "{sent} ?" }
@@ -91,4 +92,29 @@ test "extensions are learned from each EHLO that succeeds" {
   expect offers("EHLO pc|HELO pc", "220|502-no|502 SIZE|250-mx|250 SIZE") == [""]
   expect offers("EHLO pc|EHLO pc|EHLO pc", "220|250-mx|250 DSN|250-mx|250 DSN|250 mx")
     == ["DSN", ""]
+}
+
+test "a chunk is its counted bytes, with any dots and commands in it" {
+  expect pairs("BDAT 15|..a|.|QUIT|bBDAT 0 LAST|QUIT", "220|250|250|221")
+    == "(..a|.|QUIT|b) 250, () 250, quit 221"
+}
+
+test "a refused chunk is skipped all the same" {
+  expect pairs("EHLO pc|BDAT 6|QUIT|RSET", "220|250-mx|250 chunking|503|250")
+    == "hello 250, (QUIT|) 503, reset 250"
+}
+
+test "the replies of a server without CHUNKING to a chunk's lines aren't used" {
+  expect pairs("EHLO pc|BDAT 6|NOOP|RCPT TO:<a>", "220|250 mx|503|250|550")
+    == "hello 250, (NOOP|) 503, a ?, text_as_commands at client 2"
+  expect pairs("BDAT 6|NOOP|RCPT TO:<a>", "502|250|550")
+    == "(NOOP|) 502, a ?, text_as_commands at client 1"
+}
+
+test "nothing is read as a command after a count that can't be right" {
+  expect pairs("NOOP|BDAT x|RCPT TO:<a>", "250|501|250") == "other 250, bad_chunk at client 2"
+  expect pairs("BDAT 2 LAST|hello|RCPT TO:<a>", "250|500|250")
+    == "(he) 250, wrong_count at client 1"
+  expect pairs("BDAT 9223372036854775807 LAST|QUIT", "250")
+    == "(QUIT|) 250, cut_message at client 1"
 }

@@ -12,6 +12,17 @@ pub data Message {
   replies: List<Reply?> = [],  // One for each piece that the message was sent in.
 }
 
+fn Message.add(edit self, piece: [u8], is_final: Bool, reply: Reply?) {
+  from reply
+
+  // Pieces are joined as they are, with no dot removed, and no piece's reply is forgotten.
+  claim @bytes == old @bytes + piece and @replies == old @replies + [reply]
+
+  @bytes.extend(piece)
+  @replies.push(reply)
+  @is_finished = is_final
+}
+
 // A refused DATA concerns only the recipients who had been named by then.
 pub data RefusedData { reply: Failure, recipient_count: Size }
 
@@ -48,8 +59,13 @@ fn Grouper.add(edit self, exchange: Exchange) {
     }
     :command(:hello(_) | :reset) => if failure_in(reply) is none { @close(:abandoned) }
     :command(:quit) => @close(:abandoned)
-    :command(:other | :unrecognized) => {}
-    :dotted_message(bytes, is_finished) => @add_piece(bytes, is_finished, reply)
+    :command(:start_chunk(_) | :other | :unrecognized) => {}
+    :chunk(bytes, finishes_message) => @add_piece(bytes, finishes_message, reply)
+    :dotted_message(bytes, is_finished) => {
+      // DATA can't continue a message that was begun in chunks.
+      if @open.message is not none { @close(:not_seen) }
+      @add_piece(bytes, is_finished, reply)
+    }
   }
 }
 
@@ -69,7 +85,9 @@ fn Transaction.survives_mail(self, refusal: Reply) -> Bool {
 fn Grouper.add_piece(edit self, bytes: [u8], is_final: Bool, reply: Reply?) {
   from reply
 
-  @open.message = Message { bytes, is_finished: is_final, replies: [reply] }
+  var message = @open.message.take() else Message {}
+  message.add(bytes, is_final, reply)
+  @open.message = message
   if is_final { @close(:not_seen) }
 }
 

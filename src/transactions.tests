@@ -1,10 +1,10 @@
-import ./helpers { wire }
+import ./helpers { unwire, wire }
 
 fn describe(transaction: Transaction) -> Text {
   var parts: List<Text> = ["{transaction.sender?.address else "nobody"} to"]
   for recipient in transaction.recipients { parts.push(recipient.address) }
   parts.push(match transaction.message {
-    some(message) => "[{message.bytes.utf8_lossy().replace("\r\n", "|")}]"
+    some(message) => "[{unwire(message.bytes)}]"
     none => "{transaction.ending}"
   })
 
@@ -44,4 +44,9 @@ test "a MAIL after a refused DATA starts afresh, unless it's out of sequence" {
 
 test "a session without mail has no transactions" {
   expect grouped("EHLO pc|DATA|RSET|QUIT", "250|503|250|221") == ""
+}
+
+test "chunks are joined up to the last one" {
+  expect grouped("MAIL FROM:<x>|BDAT 1|.BDAT 4 LAST|.a|BDAT 1|bDATA|c|.", "250|250|250|250|354|250")
+    == "x to [..a|], nobody to [b], nobody to [c|]"
 }
