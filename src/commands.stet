@@ -6,6 +6,8 @@ pub type Command =
   | recipient(address: Text)
   | start_data
   | start_chunk(Chunk?)  // BDAT, with none if its arguments can't be read
+  | sign_in              // AUTH
+  | start_tls
   | reset
   | quit
   | other  // A command that doesn't affect any message, such as NOOP.
@@ -34,6 +36,8 @@ pub fn parse(line: [u8]) -> Command {
     "RCPT" => :recipient(address_in(argument, "TO"))
     "DATA" => :start_data
     "BDAT" => :start_chunk(parse_chunk(argument))
+    "AUTH" => :sign_in
+    "STARTTLS" => :start_tls
     "RSET" => :reset
     "QUIT" => :quit
     "NOOP" | "VRFY" | "EXPN" | "HELP" | "ETRN" | "ONEX" | "VERB" => :other
@@ -48,9 +52,9 @@ pub fn is_command(line: [u8]) -> Bool {
   match parse(line) {
     :mail(_) => strip_keyword(argument, "FROM:") is not none
     :recipient(_) => strip_keyword(argument, "TO:") is not none
-    :start_data | :reset | :quit => argument.is_empty()
+    :start_data | :start_tls | :reset | :quit => argument.is_empty()
     :start_chunk(chunk) => chunk is not none
-    :hello(_) | :other => true
+    :hello(_) | :sign_in | :other => true
     :unrecognized => false
   }
 }

@@ -61,13 +61,11 @@ fn Reader.skip_greeting(edit self) {
 }
 
 fn Reader.read_command(edit self) {
-  @started_at = @at
-  (line, after) = @client[@at..].cut('\n')
-  @at = @client.size - (after?.size else 0)
+  line = @take_line()
   command = commands.parse(line)
 
   // Half an address would name the wrong person.
-  if after is none and command != :quit { return @stop(:cut_command) }
+  if line.last() != '\n' and command != :quit { return @stop(:cut_command) }
   if line.trim().is_empty() { return @skip_blank_line() }
 
   match command {
@@ -75,10 +73,18 @@ fn Reader.read_command(edit self) {
     :start_data => @read_data()
     :start_chunk(some(chunk)) => @read_chunk(chunk)
     :start_chunk(none) => @stop(:bad_chunk)
+    :sign_in => @read_sign_in()
+    :start_tls => @read_start_tls()
     :quit => @read_quit()
     :unrecognized => @read_unrecognized()
     :mail(_) | :recipient(_) | :reset | :other => _ = @exchange(:command(command))
   }
+}
+
+// Returns the next line, with its LF if it has one.
+fn Reader.take_line(edit self) -> [u8] {
+  @started_at = @at
+  @take_bytes(@client[@at..].find_or_end('\n') + 1)
 }
 
 // Some servers ignore a blank line, and others answer it with a syntax error.
@@ -146,6 +152,27 @@ fn Reader.lacks_chunking(self, reply: Reply) -> Bool {
     some(offer) => reply.is_failure() and not offer.has("CHUNKING")
     none => reply.code is 500 | 502
   }
+}
+
+// The line after each challenge is a credential, whatever it looks like, and isn't kept.
+fn Reader.read_sign_in(edit self) {
+  var reply = @exchange(:command(:sign_in))
+  while @at < @client.size {
+    is_challenged = match reply {
+      some(answer) => answer.code == 334
+      none => not commands.is_command(@client[@at..].cut('\n').0)
+    }
+
+    if not is_challenged { return }
+    _ = @take_line()
+    reply = @exchange(:command(:sign_in))
+  }
+}
+
+// Commands can still follow, if the session was saved after it was decrypted.
+fn Reader.read_start_tls(edit self) {
+  if @exchange(:command(:start_tls)) is some(reply) and reply.is_failure() { return }
+  if not commands.starts_with_command(@client[@at..]) { @stop(:encrypted) }
 }
 
 fn Reader.read_quit(edit self) {

@@ -118,3 +118,22 @@ test "nothing is read as a command after a count that can't be right" {
   expect pairs("BDAT 9223372036854775807 LAST|QUIT", "250")
     == "(QUIT|) 250, cut_message at client 1"
 }
+
+test "a credential isn't a command, even if it's spelled like one" {
+  expect pairs("AUTH LOGIN|DATA||RSET", "220|334|334|235|250")
+    == "sign_in 334, sign_in 334, sign_in 235, reset 250"
+  expect pairs("AUTH PLAIN AGEAYg==|RSET", "220|535|250") == "sign_in 535, reset 250"
+}
+
+test "messages are still found after a sign-in that has no replies" {
+  expect pairs("AUTH LOGIN|YQ==|DATA|hi|.", "220")
+    == "sign_in ?, sign_in ?, start_data ?, [hi|] ?, no_reply at client 1"
+}
+
+test "reading stops where TLS starts, unless it was refused or has been decrypted" {
+  handshake = "\u{16}\u{3}\u{1}|RCPT TO:<a>"
+  expect pairs("STARTTLS|{handshake}", "220|220|{handshake}")
+    == "start_tls 220, encrypted at client 1"
+  expect pairs("STARTTLS|RSET", "220|454|250") == "start_tls 454, reset 250"
+  expect pairs("STARTTLS|EHLO pc", "220|220|250") == "start_tls 220, hello 250"
+}

@@ -57,9 +57,9 @@ fn Grouper.add(edit self, exchange: Exchange) {
       // The transaction stays open, since the client may try DATA again.
       @open.refused_data = RefusedData { reply: refusal, recipient_count: @open.recipients.size }
     }
-    :command(:hello(_) | :reset) => if failure_in(reply) is none { @close(:abandoned) }
+    :command(:hello(_) | :start_tls | :reset) => if failure_in(reply) is none { @close(:abandoned) }
     :command(:quit) => @close(:abandoned)
-    :command(:start_chunk(_) | :other | :unrecognized) => {}
+    :command(:start_chunk(_) | :sign_in | :other | :unrecognized) => {}
     :chunk(bytes, finishes_message) => @add_piece(bytes, finishes_message, reply)
     :dotted_message(bytes, is_finished) => {
       // DATA can't continue a message that was begun in chunks.
