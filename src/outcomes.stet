@@ -87,6 +87,7 @@ fn judge_unfinished_message(transaction: Transaction, at: Size) -> Verdict {
   }
 
   match transaction.ending {
+    :hung_up(reply) => failure(address, :message, reply)
     :abandoned => unsettled(address, :abandoned, :message)
     :not_seen => unsettled(address, :unknown, :message)
   }

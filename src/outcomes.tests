@@ -68,3 +68,12 @@ test "accepted chunks aren't a message until the last is whole" {
   expect judged("RCPT TO:<a>|BDAT 3|1|RSET", "250|250|250") == "a abandoned at message"
   expect judged("RCPT TO:<a>|BDAT 4 LAST|1", "250|250") == "a unknown at message"
 }
+
+test "a server that hangs up defers everyone whose message it hadn't taken" {
+  expect judged("{envelope}{each("", "|QUIT", "|DATA", "|BDAT 3|1")}", "250|250|421")
+    == "a deferred at message 421, b deferred at address 421"
+  expect judged("{envelope}|DATA|hi", "250|250|550|354|421")
+    == "a deferred at message 421, b refused at address 550"
+  expect judged(whole, "250|250|250|354|250|421")
+    == "a accepted at message 250, b accepted at message 250"
+}

@@ -13,6 +13,7 @@ pub type Sent =
   | command(Command)
   | dotted_message(bytes: List<u8>, is_finished: Bool)
   | chunk(bytes: [u8], finishes_message: Bool)
+  | end_of_file  // This is only recorded if the server had hung up by then.
 
 pub data Exchange { sent: Sent, reply: Reply? }
 
@@ -56,6 +57,7 @@ type Reader {
 // for one if the client's side is at its start too.
 fn Reader.skip_greeting(edit self) {
   first = @server.all.first() else return
+  if @has_hung_up() { return }
   is_at_start = commands.parse(commands.first_line(@client)) is :hello(_) | :quit
   if first.code == 220 or (first.is_failure() and is_at_start) { @next_reply = 1 }
 }
@@ -148,6 +150,7 @@ fn Reader.take_bytes(edit self, count: Int) -> [u8] {
 
 // A server that doesn't know BDAT doesn't skip the chunk, and answers its lines in its own way.
 fn Reader.lacks_chunking(self, reply: Reply) -> Bool {
+  if @has_hung_up() { return false }
   match @session.offers.last() {
     some(offer) => reply.is_failure() and not offer.has("CHUNKING")
     none => reply.code is 500 | 502
@@ -190,7 +193,19 @@ fn Reader.read_unrecognized(edit self) {
 }
 
 fn Reader.finish(edit self) {
-  if @peek_reply() is some(reply) { @report_server(:spare_reply, reply.line) }
+  reply = @peek_reply() else return
+  if @has_hung_up() {
+    _ = @exchange(:end_of_file)
+  } else {
+    @report_server(:spare_reply, reply.line)
+  }
+}
+
+// A server may send 421 at any time and hang up. That answers everything that's still to come.
+fn Reader.has_hung_up(self) -> Bool {
+  @next_reply == @server.all.size - 1
+    and @server.all[@next_reply].code == 421
+    and @server.unreadable_line is none
 }
 
 // Records what was sent with the next reply, and returns that reply.
@@ -212,7 +227,7 @@ fn Reader.take_reply(edit self) -> Reply? {
     return none
   }
 
-  @next_reply += 1
+  if not @has_hung_up() { @next_reply += 1 }
   reply
 }
 

@@ -5,6 +5,7 @@ fn describe(exchange: Exchange) -> Text {
     :command(:mail(address) | :recipient(address)) => address
     :command(:hello(_)) => "hello"
     :command(command) => "{command}"
+    :end_of_file => "end"
     :dotted_message(bytes, _) => "[{unwire(bytes)}]"
     :chunk(bytes, _) => "({unwire(bytes)})"
   }
@@ -136,4 +137,10 @@ test "reading stops where TLS starts, unless it was refused or has been decrypte
     == "start_tls 220, encrypted at client 1"
   expect pairs("STARTTLS|RSET", "220|454|250") == "start_tls 454, reset 250"
   expect pairs("STARTTLS|EHLO pc", "220|220|250") == "start_tls 220, hello 250"
+}
+
+test "a final 421 answers all that's left, and any other answers one command" {
+  expect pairs("RCPT TO:<a>|RCPT TO:<b>", each("421", "220|421")) == "a 421, b 421, end 421"
+  expect pairs("RCPT TO:<a>|RCPT TO:<b>", "220|421|250") == "a 421, b 250"
+  expect pairs("NOOP", "220|250|421") == "other 250, end 421"
 }

@@ -27,7 +27,7 @@ fn Message.add(edit self, piece: [u8], is_final: Bool, reply: Reply?) {
 pub data RefusedData { reply: Failure, recipient_count: Size }
 
 // How a transaction ended, which matters if its message was never finished.
-pub type Ending = not_seen | abandoned
+pub type Ending = not_seen | abandoned | hung_up(Failure)
 
 pub data Transaction {
   sender: Request? = none,  // This is none if the client left out MAIL.
@@ -58,7 +58,10 @@ fn Grouper.add(edit self, exchange: Exchange) {
       @open.refused_data = RefusedData { reply: refusal, recipient_count: @open.recipients.size }
     }
     :command(:hello(_) | :start_tls | :reset) => if failure_in(reply) is none { @close(:abandoned) }
-    :command(:quit) => @close(:abandoned)
+    :command(:quit) | :end_of_file => match reply {
+      some(notice) if notice.code == 421 => @close(:hung_up(notice))
+      else => @close(:abandoned)
+    }
     :command(:start_chunk(_) | :sign_in | :other | :unrecognized) => {}
     :chunk(bytes, finishes_message) => @add_piece(bytes, finishes_message, reply)
     :dotted_message(bytes, is_finished) => {
@@ -92,6 +95,8 @@ fn Grouper.add_piece(edit self, bytes: [u8], is_final: Bool, reply: Reply?) {
 }
 
 fn Grouper.close(edit self, ending: Ending) {
+  from ending
+
   var transaction = replace(edit @open, Transaction {})
   if transaction.is_empty() { return }
   transaction.ending = ending
