@@ -11,6 +11,7 @@ pub table Kind     | message: Str {
   encrypted        | "the session goes on under TLS from here, which can't be read"
   after_quit       | "the file goes on after QUIT, and the rest wasn't read"
   no_reply         | "there's no reply to this, or to anything after it"
+  out_of_step      | "this reply doesn't fit its command, so no reply after the last sure match was used"
   unreadable_reply | "this isn't a whole reply, so the rest of the file wasn't read"
   spare_reply      | "there's no command for this reply, or for any after it"
 }

@@ -49,6 +49,7 @@ type Reader {
   at: Size = 0,          // The first of the client's bytes that hasn't been read.
   started_at: Size = 0,  // Where the command or the message that's being read began.
   next_reply: Size = 0,
+  sure_count: Size = 0,      // How many exchanges are known to have the right reply.
   is_matching: Bool = true,  // False once no more replies can be matched.
   session: Session = Session {},
 }
@@ -181,7 +182,15 @@ fn Reader.read_start_tls(edit self) {
 fn Reader.read_quit(edit self) {
   // Many clients hang up without waiting for this reply.
   if @peek_reply() is none { @is_matching = false }
-  _ = @exchange(:command(:quit))
+  reply = @exchange(:command(:quit))
+
+  // If QUIT's own reply is still to come, there was one reply too many.
+  if reply is some(first)
+      and first.code != 221
+      and @peek_reply() is not none
+      and not @has_hung_up() {
+    @lose_step(first.line)
+  }
 
   @started_at = @at
   if not @client[@at..].trim_start().is_empty() { @stop(:after_quit) }
@@ -210,8 +219,16 @@ fn Reader.has_hung_up(self) -> Bool {
 
 // Records what was sent with the next reply, and returns that reply.
 fn Reader.exchange(edit self, take sent: Sent) -> Reply? {
-  reply = @take_reply()
+  var reply = @take_reply()
+  if reply is some(next) and not can_answer(sent, next) {
+    @lose_step(next.line)
+    reply = none
+  }
+
   @session.exchanges.push(Exchange { sent, reply })
+
+  // Only DATA is ever answered with 354, so the two sides were in step up to here.
+  if reply?.code == 354 { @sure_count = @session.exchanges.size }
   reply
 }
 
@@ -229,6 +246,29 @@ fn Reader.take_reply(edit self) -> Reply? {
 
   if not @has_hung_up() { @next_reply += 1 }
   reply
+}
+
+// Anything may fail, but some codes for success belong to one command.
+fn can_answer(sent: Sent, reply: Reply) -> Bool {
+  if reply.is_failure() { return true }
+  is_ordinary = reply.is_success() and reply.code is not 220 | 221 | 235
+  match sent {
+    :command(:start_data) => reply.code == 354
+    :command(:sign_in) => reply.code is 235 | 334
+    :command(:start_tls) => reply.code == 220
+    :command(:quit) => reply.code == 221 or is_ordinary
+    :command(:other) => reply.code == 220 or is_ordinary  // XCLIENT gets a new greeting.
+    :command(:unrecognized) => false
+    else => is_ordinary
+  }
+}
+
+// A reply is missing or extra somewhere before this line of the server's file. Any match since the
+// last sure one could be off by one, and give a recipient somebody else's reply.
+fn Reader.lose_step(edit self, line: Size) {
+  for edit exchange in @session.exchanges[@sure_count..] { exchange.reply = none }
+  @report_server(:out_of_step, line)
+  @is_matching = false
 }
 
 // Gives up on the rest of the server's file. The client's messages can still be extracted.

@@ -144,3 +144,30 @@ test "a final 421 answers all that's left, and any other answers one command" {
   expect pairs("RCPT TO:<a>|RCPT TO:<b>", "220|421|250") == "a 421, b 250"
   expect pairs("NOOP", "220|250|421") == "other 250, end 421"
 }
+
+test "a lost reply doesn't give a recipient the next one's" {
+  expect pairs("RCPT TO:<a>|RCPT TO:<b>|DATA|hi|.", "220|250|354|250")
+    == "a ?, b ?, start_data ?, [hi|] ?, out_of_step at server 3"
+  expect pairs("RCPT TO:<a>|BDAT 0 LAST|QUIT", "220|250|221")
+    == "a ?, () ?, quit ?, out_of_step at server 3"
+}
+
+test "an extra reply doesn't give a message a recipient's" {
+  expect pairs("RCPT TO:<a>|BDAT 0 LAST|QUIT", "220|250|250|{each(250, 554)}|221")
+    == "a ?, () ?, quit ?, out_of_step at server 4"
+}
+
+test "replies up to the last 354 are kept when the sides fall out of step" {
+  expect pairs("DATA|1|.|RCPT TO:<a>|DATA|2|.|RSET|QUIT", "220|354|250|250|354|250|221")
+    == "start_data 354, [1|] 250, a 250, start_data 354, [2|] ?, reset ?, quit ?, "
+      + "out_of_step at server 7"
+}
+
+test "an unrecognized line that succeeds ends the reading" {
+  expect pairs("NOOP|Subject: hi|RCPT TO:<a>", "220|250|{each(250, 354)}|250")
+    == "other ?, unrecognized ?, out_of_step at server 3, not_a_command at client 2"
+}
+
+test "the usual variations aren't taken for a lost step" {
+  expect pairs("XCLIENT NAME=pc|HELP|QUIT", "220|220|214|250") == "other 220, other 214, quit 250"
+}
