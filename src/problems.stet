@@ -7,7 +7,7 @@ pub table Kind     | message: Str {
   not_a_command    | "this isn't a command, so the rest of the file wasn't read"
   bad_chunk        | "this BDAT can't be read, so the rest of the file wasn't read"
   wrong_count      | "no command follows this chunk, so its count is wrong, and the rest of the file wasn't read"
-  text_as_commands | "the server took this message's text for commands, so its later replies weren't used"
+  text_as_commands | "the server wasn't expecting this text, so its later replies weren't used"
   encrypted        | "the session goes on under TLS from here, which can't be read"
   after_quit       | "the file goes on after QUIT, and the rest wasn't read"
   no_reply         | "there's no reply to this, or to anything after it"

@@ -106,10 +106,39 @@ fn Reader.read_hello(edit self, is_extended: Bool) {
 fn Reader.read_data(edit self) {
   reply = @exchange(:command(:start_data))
 
-  // With no reply to go by, what follows is taken for a message, so that its text can't be taken
-  // for commands.
-  if reply is some(refusal) and refusal.is_failure() { return }
-  _ = @exchange(@read_dotted_message())
+  if reply is some(refusal) and refusal.is_failure() {
+    if looks_like_message(@client[@at..]) { @read_unwanted_message(refusal) }
+  } else {
+    // With no reply to go by, it's safer to take commands for a message than the other way round.
+    _ = @exchange(@read_dotted_message())
+  }
+}
+
+// Whether a client sent its message without waiting to hear that DATA was refused. One that waited
+// goes on with commands, and sends no lone dot before its next DATA or BDAT.
+fn looks_like_message(rest: [u8]) -> Bool {
+  if rest.trim_start().is_empty() { return false }
+  if not commands.starts_with_command(rest) { return true }
+  for line in rest.split('\n') {
+    if line.trim() == ".".bytes { return true }
+    if commands.is_command(line) and commands.parse(line) is :start_data | :start_chunk(_) { break }
+  }
+
+  false
+}
+
+fn Reader.read_unwanted_message(edit self, refusal: Reply) {
+  from refusal
+
+  sent = @read_dotted_message()
+  @session.exchanges.push(Exchange { sent, reply: refusal })
+
+  // If a 354 is still to come, it may be the real reply to this DATA.
+  if @server.all[@next_reply..].any(reply => reply.code == 354) {
+    @lose_step(refusal.line)
+  } else {
+    @stop_matching(:text_as_commands)
+  }
 }
 
 fn Reader.read_dotted_message(edit self) -> Sent {

@@ -171,3 +171,20 @@ test "an unrecognized line that succeeds ends the reading" {
 test "the usual variations aren't taken for a lost step" {
   expect pairs("XCLIENT NAME=pc|HELP|QUIT", "220|220|214|250") == "other 220, other 214, quit 250"
 }
+
+test "a message that's sent in spite of a refused DATA is still only text" {
+  expect pairs("DATA|To: a|RCPT TO:<a>|.|RCPT TO:<b>", "220|554|500|250|500|550")
+    == "start_data 554, [To: a|RCPT TO:<a>|] 554, b ?, text_as_commands at client 2"
+  expect pairs("DATA|RCPT TO:<a>|.|QUIT", "220|554|250|500|221")
+    == "start_data 554, [RCPT TO:<a>|] 554, quit ?, text_as_commands at client 2"
+}
+
+test "a lone dot in a later chunk doesn't turn commands into a message" {
+  expect pairs("DATA|RSET|BDAT 3 LAST|.", "220|554|250|250")
+    == "start_data 554, reset 250, (.|) 250"
+}
+
+test "a refusal that may not be DATA's own isn't used" {
+  expect pairs("RCPT TO:<a>|DATA|hi|.", "220|250|550|354|250")
+    == "a ?, start_data ?, [hi|] ?, out_of_step at server 3"
+}
