@@ -77,7 +77,7 @@ fn run(options: Options) -> u8 {
   }
 
   for problem in found.problems {
-    _ = report_error(1, "{options.name_of(problem.side)}:{problem.line}: {problem.kind.message}")
+    _ = report_error(1, "{options.name_of(problem.side)}:{problem.line}: {problem.kind.message()}")
   }
 
   if found.problems.is_empty() { 0 } else { 1 }

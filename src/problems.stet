@@ -1,19 +1,43 @@
 // The reasons why a pair of files may not tell the whole story of a session.
 
+pub type Kind =
+  | cut_command
+  | cut_message
+  | encrypted
+  | no_reply
+  | unreadable_reply
+  | spare_reply
+  | not_a_command
+  | unclear_data
+  | bad_chunk
+  | wrong_count
+  | text_as_commands
+  | after_quit
+  | out_of_step
+
 // No message quotes the client, since a line that wasn't understood could hold a password.
-pub table Kind     | message: Str {
-  cut_command      | "the file ends in the middle of a command"
-  cut_message      | "the file ends in the middle of this message"
-  not_a_command    | "this isn't a command, so the rest of the file wasn't read"
-  bad_chunk        | "this BDAT can't be read, so the rest of the file wasn't read"
-  wrong_count      | "no command follows this chunk, so its count is wrong, and the rest of the file wasn't read"
-  text_as_commands | "the server wasn't expecting this text, so its later replies weren't used"
-  encrypted        | "the session goes on under TLS from here, which can't be read"
-  after_quit       | "the file goes on after QUIT, and the rest wasn't read"
-  no_reply         | "there's no reply to this, or to anything after it"
-  out_of_step      | "this reply doesn't fit its command, so no reply after the last sure match was used"
-  unreadable_reply | "this isn't a whole reply, so the rest of the file wasn't read"
-  spare_reply      | "there's no command for this reply, or for any after it"
+pub table Kind.message(self) -> Str {
+  :cut_command      => "the file ends in the middle of a command"
+  :cut_message      => "the file ends in the middle of this message"
+  :encrypted        => "the session goes on under TLS from here, which can't be read"
+  :no_reply         => "there's no reply to this, or to anything after it"
+  :unreadable_reply => "this isn't a whole reply, so the rest of the file wasn't read"
+  :spare_reply      => "there's no command for this reply, or for any after it"
+  :not_a_command    => "this isn't a known command, so the rest of the file wasn't read"
+  :unclear_data     => "there's no telling whether a message follows, so the rest wasn't read"
+  :bad_chunk        => "this BDAT can't be read, so the rest of the file wasn't read"
+  :wrong_count      => "no command follows this chunk, so its count is wrong, and the rest wasn't read"
+  :text_as_commands => "the server wasn't expecting this text, so its later replies weren't used"
+  :after_quit       => "the file goes on after QUIT, and the rest wasn't read"
+  :out_of_step      => "this reply doesn't fit its command, so none since the last sure match was used"
+}
+
+// Whether the files contradict what was made of them, and don't merely end too soon.
+pub table Kind.is_contradiction(self) -> Bool {
+  :cut_command or :cut_message or :encrypted or :unclear_data => false
+  :no_reply or :unreadable_reply or :spare_reply              => false
+  :not_a_command or :bad_chunk or :wrong_count                => true
+  :text_as_commands or :after_quit or :out_of_step            => true
 }
 
 pub type Side = client | server

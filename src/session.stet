@@ -49,10 +49,14 @@ type Reader {
   at: Size = 0,          // The first of the client's bytes that hasn't been read.
   started_at: Size = 0,  // Where the command or the message that's being read began.
   next_reply: Size = 0,
-  sure_count: Size = 0,      // How many exchanges are known to have the right reply.
+  sure_count: Size = 0,  // How many exchanges are known to have the right reply.
+  // The first refused DATA since then, if commands seemed to follow.
+  unsure_refusal: Place? = none,
   is_matching: Bool = true,  // False once no more replies can be matched.
   session: Session = Session {},
 }
+
+data Place { exchange_count: Size, started_at: Size }
 
 // The greeting answers no command. A capture that started late has none, so a failure is only taken
 // for one if the client's side is at its start too.
@@ -104,18 +108,23 @@ fn Reader.read_hello(edit self, is_extended: Bool) {
 }
 
 fn Reader.read_data(edit self) {
-  reply = @exchange(:command(:start_data))
+  match @exchange(:command(:start_data)) {
+    some(refusal) if refusal.is_failure() => {
+      if looks_like_message(@client[@at..]) { return @read_unwanted_message(refusal) }
+      if @unsure_refusal is none {
+        @unsure_refusal = Place { exchange_count: @session.exchanges.size, started_at: @started_at }
+      }
+    }
 
-  if reply is some(refusal) and refusal.is_failure() {
-    if looks_like_message(@client[@at..]) { @read_unwanted_message(refusal) }
-  } else {
-    // With no reply to go by, it's safer to take commands for a message than the other way round.
-    _ = @exchange(@read_dotted_message())
+    // Either guess could end up reading a message as commands: this one, or a later chunk that has
+    // a lone dot in it.
+    none if not looks_like_message(@client[@at..]) => @stop(:unclear_data)
+    else => _ = @exchange(@read_dotted_message())
   }
 }
 
-// Whether a client sent its message without waiting to hear that DATA was refused. One that waited
-// goes on with commands, and sends no lone dot before its next DATA or BDAT.
+// Whether what follows a DATA has to be a message. A client that heeded a refusal would go on with
+// commands, and send no lone dot before its next DATA or BDAT.
 fn looks_like_message(rest: [u8]) -> Bool {
   if rest.trim_start().is_empty() { return false }
   if not commands.starts_with_command(rest) { return true }
@@ -127,6 +136,7 @@ fn looks_like_message(rest: [u8]) -> Bool {
   false
 }
 
+// The client didn't wait to hear that DATA was refused.
 fn Reader.read_unwanted_message(edit self, refusal: Reply) {
   from refusal
 
@@ -156,8 +166,8 @@ fn Reader.read_chunk(edit self, chunk: Chunk) {
   if not is_whole { @report_client(:cut_message) }
   reply = @exchange(:chunk(bytes, chunk.is_last and is_whole))
 
-  if reply is some(refusal) and chunk.size > 0 and @lacks_chunking(refusal) {
-    @stop_matching(:text_as_commands)
+  if reply is some(refusal) and refusal.is_failure() and chunk.size > 0 {
+    @check_chunk_was_skipped(refusal)
   }
 
   // If the count was too small, or the file's line ends were converted, this is still the message.
@@ -179,11 +189,14 @@ fn Reader.take_bytes(edit self, count: Int) -> [u8] {
 }
 
 // A server that doesn't know BDAT doesn't skip the chunk, and answers its lines in its own way.
-fn Reader.lacks_chunking(self, reply: Reply) -> Bool {
-  if @has_hung_up() { return false }
-  match @session.offers.last() {
-    some(offer) => reply.is_failure() and not offer.has("CHUNKING")
-    none => reply.code is 500 | 502
+fn Reader.check_chunk_was_skipped(edit self, refusal: Reply) {
+  is_offered = @session.offers.last().map(offer => offer.has("CHUNKING"))
+  if is_offered == true or refusal.code == 421 { return }
+  if refusal.code is 500 | 502 {
+    @stop_matching(:text_as_commands)
+  } else if is_offered == false {
+    // Such a server would have said "unknown command", so this reply or EHLO's may be misplaced.
+    @lose_step(refusal.line)
   }
 }
 
@@ -231,6 +244,13 @@ fn Reader.read_unrecognized(edit self) {
 }
 
 fn Reader.finish(edit self) {
+  // If that refusal belonged to another command, what was read after it may be a message's text.
+  if @unsure_refusal is some(place) and @session.problems.any(it => it.kind.is_contradiction()) {
+    @session.exchanges.truncate(place.exchange_count)
+    @started_at = place.started_at
+    @stop(:unclear_data)
+  }
+
   reply = @peek_reply() else return
   if @has_hung_up() {
     _ = @exchange(:end_of_file)
@@ -257,7 +277,11 @@ fn Reader.exchange(edit self, take sent: Sent) -> Reply? {
   @session.exchanges.push(Exchange { sent, reply })
 
   // Only DATA is ever answered with 354, so the two sides were in step up to here.
-  if reply?.code == 354 { @sure_count = @session.exchanges.size }
+  if reply?.code == 354 {
+    @sure_count = @session.exchanges.size
+    @unsure_refusal = none
+  }
+
   reply
 }
 

@@ -39,7 +39,7 @@ test "a refused DATA is followed by commands" {
     == "start_data 554, reset 250, start_data 354, [hi|] 250"
 }
 
-test "a DATA with no reply is followed by a message" {
+test "a message is found after a DATA with no reply" {
   expect pairs("DATA|RCPT TO:<a>|.|QUIT", "220")
     == "start_data ?, [RCPT TO:<a>|] ?, quit ?, no_reply at client 1"
 }
@@ -106,8 +106,10 @@ test "a refused chunk is skipped all the same" {
 }
 
 test "the replies of a server without CHUNKING to a chunk's lines aren't used" {
+  expect pairs("EHLO pc|BDAT 6|NOOP|RCPT TO:<a>", "220|250 mx|500|250|550")
+    == "hello 250, (NOOP|) 500, a ?, text_as_commands at client 2"
   expect pairs("EHLO pc|BDAT 6|NOOP|RCPT TO:<a>", "220|250 mx|503|250|550")
-    == "hello 250, (NOOP|) 503, a ?, text_as_commands at client 2"
+    == "hello ?, (NOOP|) ?, a ?, out_of_step at server 3"
   expect pairs("BDAT 6|NOOP|RCPT TO:<a>", "502|250|550")
     == "(NOOP|) 502, a ?, text_as_commands at client 1"
 }
@@ -187,4 +189,16 @@ test "a lone dot in a later chunk doesn't turn commands into a message" {
 test "a refusal that may not be DATA's own isn't used" {
   expect pairs("RCPT TO:<a>|DATA|hi|.", "220|250|550|354|250")
     == "a ?, start_data ?, [hi|] ?, out_of_step at server 3"
+}
+
+test "the reading stops if a DATA with no reply may be followed by either" {
+  expect pairs("DATA|RSET|BDAT 16 LAST|.|RCPT TO:<a>", "220")
+    == "start_data ?, no_reply at client 1, unclear_data at client 1"
+}
+
+test "commands that were read on the word of a misplaced refusal are taken back" {
+  expect pairs("RCPT TO:<a>|DATA|RCPT TO:<b>|DATA|.", "220|250|550|354|250")
+    == "a ?, start_data ?, out_of_step at server 4, unclear_data at client 2"
+  expect pairs("RCPT TO:<a>|DATA|BDAT 2 LAST|hello|.|RSET", "220|250|550|250")
+    == "a 250, start_data 550, wrong_count at client 3, unclear_data at client 2"
 }
