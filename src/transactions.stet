@@ -38,8 +38,16 @@ pub data Transaction {
 }
 
 pub fn group(exchanges: [Exchange]) -> List<Transaction> {
+  // Each RCPT is in one transaction, in the order that they were sent, and keeps its own reply.
+  claim recipients_of(result) == recipients_named(exchanges)
+
   var grouper = Grouper {}
-  for exchange in exchanges { grouper.add(exchange) }
+  for at, exchange in exchanges {
+    invariant grouper.recipients() == recipients_named(exchanges[..at])
+
+    grouper.add(exchange)
+  }
+
   grouper.close(:not_seen)
   take grouper.closed
 }
@@ -48,6 +56,8 @@ type Grouper { closed: List<Transaction> = [], open: Transaction = Transaction {
 
 fn Grouper.add(edit self, exchange: Exchange) {
   from exchange
+
+  claim @recipients() == (old self).recipients() + recipients_named([exchange])
 
   reply = exchange.reply
   match exchange.sent {
@@ -97,6 +107,8 @@ fn Grouper.add_piece(edit self, bytes: [u8], is_final: Bool, reply: Reply?) {
 fn Grouper.close(edit self, ending: Ending) {
   from ending
 
+  claim @recipients() == (old self).recipients() and @open.recipients.is_empty()
+
   var transaction = replace(edit @open, Transaction {})
   if transaction.is_empty() { return }
   transaction.ending = ending
@@ -110,3 +122,14 @@ fn Transaction.is_empty(self) -> Bool {
 fn failure_in(reply: Reply?) -> Reply? {
   if (try reply).is_failure() { reply } else { none }
 }
+
+pub spec fn recipients_named(exchanges: [Exchange]) -> [Request] {
+  exchanges.flat_map(exchange => match exchange.sent {
+    :command(:recipient(address)) => [Request { address, reply: exchange.reply }]
+    else => []
+  })
+}
+
+pub spec fn recipients_of(all: [Transaction]) -> [Request] { all.flat_map(it => it.recipients) }
+
+spec fn Grouper.recipients(self) -> [Request] { recipients_of(@closed) + @open.recipients }
