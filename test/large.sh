@@ -1,0 +1,40 @@
+#!/bin/sh
+# Runs large sessions through the built program, $PROGRAM. It runs in an empty folder.
+set -eu
+
+# 56 MB of lines that look like the protocol, sent once with a lone dot and once as a chunk.
+awk 'BEGIN { for (i = 0; i < 2000000; i++) printf ".\r\n..a\r\nRCPT TO:<intruder>\r\n" }' > message
+{
+  printf 'MAIL FROM:<x>\r\nRCPT TO:<a>\r\nDATA\r\n'
+  sed 's/^\./../' message
+  printf '.\r\nMAIL FROM:<x>\r\nRCPT TO:<b>\r\nBDAT %d LAST\r\n' "$(wc -c < message)"
+  cat message
+  printf 'QUIT\r\n'
+} > client
+printf '%s\r\n' 220 250 250 354 250 250 250 250 221 > server
+"$PROGRAM" client server long > table
+cmp message long/message-001.eml
+cmp message long/message-002.eml
+test "$(grep -c '^  <' table)" = 2
+
+# One message for 200,000 recipients, in 200,000 chunks.
+awk 'BEGIN {
+  printf "MAIL FROM:<x>\r\n"
+  for (i = 0; i < 200000; i++) printf "RCPT TO:<%d>\r\n", i
+  for (i = 0; i < 200000; i++) printf "BDAT 1\r\n."
+  printf "BDAT 0 LAST\r\n"
+}' > client
+awk 'BEGIN {
+  printf "220\r\n250\r\n"
+  for (i = 0; i < 200000; i++) printf "%d\r\n", i % 2 ? 550 : 250
+  for (i = 0; i <= 200000; i++) printf "250\r\n"
+}' > server
+"$PROGRAM" client server wide > table
+grep -qF 'Accepted for 100,000 of 200,000 recipients, 100,000 refused.' table
+test "$(wc -c < wide/message-001.eml)" -eq 200000
+
+# 100,000 transactions whose DATA is refused, each of which makes the program look ahead.
+awk 'BEGIN { for (i = 0; i < 100000; i++) printf "MAIL FROM:<x>\r\nRCPT TO:<a>\r\nDATA\r\nRSET\r\n" }' > client
+awk 'BEGIN { for (i = 0; i < 100000; i++) printf "250\r\n250\r\n451\r\n250\r\n" }' > server
+"$PROGRAM" client server many > table
+test "$(grep -c '1 deferred' table)" = 100000
