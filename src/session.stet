@@ -126,14 +126,18 @@ fn Reader.read_data(edit self) {
 // Whether what follows a DATA has to be a message. A client that heeded a refusal would go on with
 // commands, and send no lone dot before its next DATA or BDAT.
 fn looks_like_message(rest: [u8]) -> Bool {
-  if rest.trim_start().is_empty() { return false }
-  if not commands.starts_with_command(rest) { return true }
+  if starts_with_text(rest) { return true }
   for line in rest.split('\n') {
     if line.trim() == ".".bytes { return true }
     if commands.is_command(line) and commands.parse(line) is :start_data | :start_chunk(_) { break }
   }
 
   false
+}
+
+// Whether the next line is whole, and isn't a command. A line that's cut short could be anything.
+fn starts_with_text(rest: [u8]) -> Bool {
+  rest.trim_start().has('\n') and not commands.starts_with_command(rest)
 }
 
 // The client didn't wait to hear that DATA was refused.
@@ -171,10 +175,7 @@ fn Reader.read_chunk(edit self, chunk: Chunk) {
   }
 
   // If the count was too small, or the file's line ends were converted, this is still the message.
-  rest = @client[@at..]
-  if not rest.trim_start().is_empty() and not commands.starts_with_command(rest) {
-    @stop(:wrong_count)
-  }
+  if starts_with_text(@client[@at..]) { @stop(:wrong_count) }
 }
 
 fn Reader.take_bytes(edit self, count: Int) -> [u8] {

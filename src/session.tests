@@ -202,3 +202,8 @@ test "commands that were read on the word of a misplaced refusal are taken back"
   expect pairs("RCPT TO:<a>|DATA|BDAT 2 LAST|hello|.|RSET", "220|250|550|250")
     == "a 250, start_data 550, wrong_count at client 3, unclear_data at client 2"
 }
+
+test "half a command isn't taken for a message's text" {
+  expect pairs_in("BDAT 3\r\n1\r\nBDA", "250") == "(1|) 250, cut_command at client 3"
+  expect pairs_in("DATA\r\nRSE", "554") == "start_data 554, cut_command at client 2"
+}
