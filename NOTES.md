@@ -18,3 +18,43 @@
    them, however the commands were batched.
 5. When the files don't show what happened, I'm told so, and don't get a guess.
 6. None of my files is overwritten.
+
+## Other rules
+Outcomes
+- The first digit of a reply decides, so "552 too many recipients" is refused, though some clients
+  would try again.
+- If MAIL failed, its reply decides for each recipient whose address wasn't accepted.
+- If several chunks failed, the first decides.
+- A refused DATA decides for the recipients named before it, unless a message is sent after all.
+- A 421 that ends the server's file answers every command that's left, and defers the recipients of
+  an unfinished message.
+- RSET, EHLO, HELO, STARTTLS and a new MAIL end a transaction, unless they're refused.
+
+Reading
+- Only CR LF, a dot and CR LF end a message. LF does instead if the client's file has no CR LF at all.
+- The client's file has to start with a command. The server's greeting and its reply to QUIT may be
+  missing.
+- A pair of files holds one session, so nothing after QUIT is read.
+- Reading stops at STARTTLS, unless it was refused or readable commands follow.
+- Reading stops at an unknown command, unless the server refused it. LMTP and BURL aren't supported.
+  A private command that starts with X, such as XFORWARD, counts as known.
+- Reading stops at a BDAT whose count can't be read, or whose chunk isn't followed by a command.
+- What follows AUTH is never printed or saved.
+
+When the two sides disagree
+- If a reply can't belong to its command, such as a 354 to RCPT, every reply since the last 354 is
+  dropped, and so is every later one. The messages are still extracted.
+- A reply that was lost or added doesn't always cause such a mismatch, most of all in a session that
+  has no QUIT. It then looks like a file that ends early: there's a warning and exit code 1, but the
+  outcomes are shown as matched.
+- What follows a refused or unanswered DATA is a message if its first line isn't a command, or if a
+  lone dot comes before the next DATA or BDAT. Otherwise it's commands after a refusal, as the
+  server took it to be, and reading stops if there was no reply.
+- If those commands then run into a contradiction before the next 354, they're left out.
+- After a message that was sent in spite of a refused DATA, or a chunk sent to a server that doesn't
+  know BDAT, no later reply is used, since that server answered the text as commands.
+
+Output
+- Transactions are numbered in order, so one that has no message leaves a gap in the files' numbers.
+- Only their owner can read the saved messages.
+- Control characters and invalid UTF-8 in the table are shown as U+FFFD.

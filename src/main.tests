@@ -104,3 +104,21 @@ test "two runs into one folder act as if one ran after the other" with scenarios
     check_concurrent("c s out", each("c s out", "cut s out"))
   })
 }
+
+const readme: [u8] = embed "../README.md"
+const example_client: [u8] = embed "../examples/twelve.client"
+const example_server: [u8] = embed "../examples/twelve.server"
+
+test "the example prints what the README shows" with scenarios {
+  scenarios.run(
+    main,
+    autostart: false,
+    files: [("c", example_client), ("s", example_server)],
+    () => {
+      result = run_command("c s out")
+      expect result.exit_code == 0 and result.stdout.contains("Accepted for 10 of 12 recipients")
+      indented = result.stdout.lines().map(line => if line.is_empty() { "" } else { "    {line}" })
+      expect readme.contains(indented.join("\n"))
+    },
+  )
+}
