@@ -21,7 +21,6 @@ pub fn read_body(wire: [u8], line_end: LineEnd) -> Body {
   var bytes = List<u8>()
   for at, byte in wire {
     invariant bytes == unstuffed(wire[..at], line_end)
-    invariant every earlier in 0..at { not is_lone_dot(wire, earlier, line_end) }
 
     if byte != '.' or not starts_line(wire, at, line_end) {
       bytes.push(byte)
@@ -94,7 +93,6 @@ pub proof fn reads_back(message: [u8], rest: [u8], wire: [u8], line_end: LineEnd
 
   sent = stuffed(message, line_end)
   stuffing_is_undone(message, line_end)
-  prove wire[..sent.size] == sent
   prove is_lone_dot(wire, sent.size, line_end)
   prove every at in 0..sent.size { not is_lone_dot(wire, at, line_end) }
 }
