@@ -44,9 +44,9 @@ Reading
 When the two sides disagree
 - If a reply can't belong to its command, such as a 354 to RCPT, every reply since the last 354 is
   dropped, and so is every later one. The messages are still extracted.
-- A reply that was lost or added doesn't always cause such a mismatch, most of all in a session that
-  has no QUIT. It then looks like a file that ends early: there's a warning and exit code 1, but the
-  outcomes are shown as matched.
+- A reply that was lost or added doesn't always cause such a mismatch, if the session lacks the 221
+  that answers QUIT. The outcomes are then shown as matched, with a warning if a command or a reply
+  is left over.
 - What follows a refused or unanswered DATA is a message if its first line isn't a command, or if a
   lone dot comes before the next DATA or BDAT. Otherwise it's commands after a refusal, as the
   server took it to be, and reading stops if there was no reply.

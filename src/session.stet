@@ -252,11 +252,13 @@ fn Reader.finish(edit self) {
     @stop(:unclear_data)
   }
 
-  reply = @peek_reply() else return
+  if not @is_matching { return }
   if @has_hung_up() {
     _ = @exchange(:end_of_file)
-  } else {
+  } else if @peek_reply() is some(reply) {
     @report_server(:spare_reply, reply.line)
+  } else if @server.unreadable_line is some(line) {
+    @report_server(:unreadable_reply, line)
   }
 }
 

@@ -73,6 +73,7 @@ test "a file that's cut short or damaged is reported" {
     == "other 250, cut_command at client 2"
   expect pairs("DATA|hi", "220|354|250") == "start_data 354, [hi|] 250, cut_message at client 2"
   expect pairs("NOOP", "220|250|250") == "other 250, spare_reply at server 3"
+  expect pairs("NOOP", "220|250|oops") == "other 250, unreadable_reply at server 3"
   expect pairs("NOOP|RSET", "220|250|250-ok")
     == "other 250, reset ?, unreadable_reply at server 3, no_reply at client 2"
   expect pairs("QUIT|EHLO pc", "220|221|220|250") == "quit 221, after_quit at client 2"
