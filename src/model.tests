@@ -8,12 +8,12 @@ import ./session
 import ./transactions
 
 // Yes comes up more often, so that most sessions get as far as a message.
-table Answer | code: Int | outcome: Str {
-  yes        | 250       | "accepted"
-  sure       | 250       | "accepted"
-  fine       | 250       | "accepted"
-  later      | 451       | "deferred"
-  no         | 550       | "refused"
+table Answer | code: Int {
+  yes        | 250
+  sure       | 250
+  fine       | 250
+  later      | 451
+  no         | 550
 }
 
 // Text that could be mistaken for part of the protocol.
@@ -43,7 +43,24 @@ data Plan {
   is_multiline: Bool,
 }
 
-data Row { address: Text, outcome: Text }
+// A reply, with its lines joined as the table shows them. No two in a session have the same text.
+data Said { code: Int, quoted: Text }
+
+fn Said.is_success(self) -> Bool { @code / 100 == 2 }
+
+data Fate { outcome: Text, stage: Text, reply: Text = "-" }
+
+fn Said.settles(self, stage: Str) -> Fate {
+  outcome = match @code / 100 {
+    2 => "accepted"
+    4 => "deferred"
+    else => "refused"
+  }
+
+  Fate { outcome, stage, reply: @quoted }
+}
+
+data Row { number: Int, sender: Text, address: Text, fate: Fate }
 data Saved { number: Int, bytes: List<u8> }
 
 type Play {
@@ -54,11 +71,16 @@ type Play {
   is_multiline: Bool = false,
 }
 
-fn Play.say(edit self, bytes: [u8], code: Int) {
+fn Play.say(edit self, bytes: [u8], code: Int) -> Said {
   @client.extend(bytes)
-  @replies.push(
-    if @is_multiline { "{code}-a\r\n{code}-250 b\r\n{code} c\r\n" } else { "{code} a\r\n" }
-  )
+  label = "#{@replies.size}."
+  if @is_multiline {
+    @replies.push("{code}-{label}\r\n{code}-250 b\r\n{code} c\r\n")
+    Said { code, quoted: "{code} {label} 250 b c" }
+  } else {
+    @replies.push("{code} {label}\r\n")
+    Said { code, quoted: "{code} {label}" }
+  }
 }
 
 fn play(plans: [Plan]) -> Play {
@@ -66,48 +88,50 @@ fn play(plans: [Plan]) -> Play {
   played.client.extend("EHLO pc\r\n")
   played.replies.push("250-mx\r\n250-PIPELINING\r\n250 CHUNKING\r\n")
   for at, plan in plans { played.send(at + 1, plan) }
-  played.say("QUIT\r\n", 221)
+  _ = played.say("QUIT\r\n", 221)
   played
 }
 
 fn Play.send(edit self, number: Int, plan: Plan) {
   @is_multiline = plan.is_multiline
-  @say("MAIL FROM:<me>\r\n", plan.sender.code)
-  has_sender = plan.sender.code == 250
+  sender = "me{number}"
+  to_sender = @say("MAIL FROM:<{sender}>\r\n", plan.sender.code)
+  var named = List<(Text, Said)>()
   for at, answer in plan.recipients {
-    @say("RCPT TO:<{number}.{at}>\r\n", if has_sender { answer.code } else { 503 })
+    address = "{number}.{at}"
+    code = if to_sender.is_success() { answer.code } else { 503 }
+    named.push((address, @say("RCPT TO:<{address}>\r\n", code)))
   }
 
-  is_wanted = has_sender and plan.recipients.any(answer => answer.code == 250)
+  is_wanted = named.any(((_, said)) => said.is_success())
   message = plan.lines.map(line => "{line.text}\r\n").join("")
-  fate = match plan.method {
+  of_message = match plan.method {
     :with_data(go_ahead) =>
       @send_data(number, message, if is_wanted { go_ahead } else { :no }, plan.last)
     :in_chunks(chunks) =>
       @send_chunks(number, message, chunks, if is_wanted { plan.last } else { :no })
-    :give_up => "abandoned"
+    :give_up => Fate { outcome: "abandoned", stage: "message" }
   }
 
-  if fate != "accepted" { @say("RSET\r\n", 250) }
-  for at, answer in plan.recipients {
-    outcome = if not has_sender {
-      plan.sender.outcome
-    } else if answer.code != 250 {
-      answer.outcome
+  if of_message.outcome != "accepted" { _ = @say("RSET\r\n", 250) }
+  for (address, to_address) in named {
+    fate = if not to_sender.is_success() {
+      to_sender.settles("sender")
+    } else if not to_address.is_success() {
+      to_address.settles("address")
     } else {
-      fate
+      of_message
     }
 
-    @rows.push(Row { address: "{number}.{at}", outcome })
+    @rows.push(Row { number, sender, address, fate })
   }
 }
 
-fn Play.send_data(edit self, number: Int, message: Str, go_ahead: Answer, last: Answer) -> Text {
-  @say("DATA\r\n", if go_ahead.code == 250 { 354 } else { go_ahead.code })
-  if go_ahead.code != 250 { return go_ahead.outcome }
-  @say("\r\n{message}".replace("\r\n.", "\r\n..")[2..] + ".\r\n", last.code)
+fn Play.send_data(edit self, number: Int, message: Str, go_ahead: Answer, last: Answer) -> Fate {
+  to_data = @say("DATA\r\n", if go_ahead.code == 250 { 354 } else { go_ahead.code })
+  if to_data.code != 354 { return to_data.settles("message") }
   @saved.push(Saved { number, bytes: message.bytes })
-  last.outcome
+  @say("\r\n{message}".replace("\r\n.", "\r\n..")[2..] + ".\r\n", last.code).settles("message")
 }
 
 fn Play.send_chunks(
@@ -116,47 +140,60 @@ fn Play.send_chunks(
   message: [u8],
   chunks: [ChunkPlan],
   last: Answer,
-) -> Text {
-  var rest = message, failed: Answer? = none
+) -> Fate {
+  var rest = message, failed: Said? = none
   for chunk in chunks {
     bytes = rest.first_items(chunk.size)
     rest = rest[bytes.size..]
-    @say(
-      concat(["BDAT {bytes.size}\r\n", bytes]),
-      if failed is none { chunk.answer.code } else { 503 },
-    )
-    if failed is none and chunk.answer.code != 250 { failed = chunk.answer }
+    code = if failed is none { chunk.answer.code } else { 503 }
+    said = @say(concat(["BDAT {bytes.size}\r\n", bytes]), code)
+    if failed is none and not said.is_success() { failed = said }
   }
 
-  @say(concat(["BDAT {rest.size} LAST\r\n", rest]), if failed is none { last.code } else { 503 })
+  to_last =
+    @say(concat(["BDAT {rest.size} LAST\r\n", rest]), if failed is none { last.code } else { 503 })
   @saved.push(Saved { number, bytes: message })
-  (failed else last).outcome
+  (failed else to_last).settles("message")
 }
 
 data Found { rows: List<Row> = [], saved: List<Saved> = [], problem_count: Int }
+
+fn fate_in(verdict: outcomes.Verdict) -> Fate {
+  reply = verdict.reply.map(it => Text("{it.code} {it.texts().join(" ")}".trim())) else "-"
+  Fate { outcome: verdict.outcome.name, stage: verdict.stage.name, reply }
+}
 
 fn unpack(client: [u8], server: [u8]) -> Found {
   parsed = session.read_session(client, server)
   var found = Found { problem_count: parsed.problems.size }
   for at, transaction in transactions.group(parsed.exchanges) {
+    number = at + 1
+    sender = transaction.sender?.address else ""
     for verdict in outcomes.judge(transaction) {
-      found.rows.push(Row { address: verdict.address, outcome: verdict.outcome.name })
+      found.rows.push(Row { number, sender, address: verdict.address, fate: fate_in(verdict) })
     }
 
     if transaction.message is some(message) and message.is_finished {
-      found.saved.push(Saved { number: at + 1, bytes: message.bytes })
+      found.saved.push(Saved { number, bytes: message.bytes })
     }
   }
 
   found
 }
 
-// Damage may hide recipients and outcomes, but it mustn't invent or change any.
+// Damage may hide outcomes and the later recipients, but it mustn't invent, move or change any.
+// The reply at the end of a file may have lost some of its text.
 fn expect_nothing_false(found: Found, played: Play) {
-  for row in found.rows {
-    expect played.rows.any(
-      real => real.address == row.address and (row.outcome == "unknown" or real == row)
-    )
+  expect found.rows.size <= played.rows.size
+  for at, row in found.rows {
+    real = played.rows[at]
+    expect row == Row { ..real, fate: row.fate }
+    if row.fate.outcome == "unknown" {
+      expect row.fate.reply == "-"
+    } else {
+      expect row.fate
+        == Fate { ..real.fate, reply: real.fate.reply.first_bytes(row.fate.reply.size) }
+    }
   }
 }
 
@@ -174,8 +211,9 @@ test "prints those outcomes and saves those messages" (first: Plan, second: Plan
     result = run_command("c s out")
     expect result.exit_code == 0 and result.stderr == ""
     table_rows = result.stdout.lines().filter(line => line.starts_with("  <"))
-    expect table_rows.map(line => line.words().list()[..2].join(" "))
-      == played.rows.map(row => "<{row.address}> {row.outcome}")
+    expect table_rows.map(line => line.words().list().join(" ")) == played.rows.map(
+      row => "<{row.address}> {row.fate.outcome} {row.fate.stage} {row.fate.reply}"
+    )
     for saved in played.saved {
       expect read_file_bytes("out/message-00{saved.number}.eml") == saved.bytes
     }
