@@ -39,7 +39,9 @@ Reading
 - Reading stops at an unknown command, unless the server refused it. LMTP and BURL aren't supported.
   A private command that starts with X, such as XFORWARD, counts as known.
 - Reading stops at a BDAT whose count can't be read, or whose chunk isn't followed by a command.
-- What follows AUTH is never printed or saved.
+- What follows AUTH is never printed or saved. A line that starts with MAIL FROM: is never taken for
+  a credential. DATA could be one, so between AUTH and the next MAIL or RCPT, reading stops at a
+  DATA that has text after it and didn't get a 354.
 
 When the two sides disagree
 - If a reply can't belong to its command, such as a 354 to RCPT, every reply since the last 354 is

@@ -11,7 +11,7 @@ import ./transactions
 table Answer | code: Int {
   yes        | 250
   sure       | 250
-  fine       | 250
+  forwarded  | 251
   later      | 451
   no         | 550
 }
@@ -31,17 +31,54 @@ table Line  | text: Str {
   half_bare | "a\n.\r\nRSET"
 }
 
+fn Answer.code_if_yes(self, code: Int) -> Int {
+  if @code < 300 { code } else { @code }
+}
+
+// Valid base64, most of which could be mistaken for a command.
+table Credential | text: Str {
+  secret         | "c2VjcmV0"
+  empty          | ""
+  start          | "DATA"
+  reset          | "RSET"
+  quit           | "QUIT"
+}
+
+// What a client may do between two transactions.
+type Aside =
+  | nothing
+  | sign_in(credentials: List<Credential>, answer: Answer)
+  | start_tls(Answer)  // The files were saved after they were decrypted.
+  | unknown_command
+
+// With so few names, an address is often named twice.
+type Name = ann | bo | cy
+data RecipientPlan { name: Name, answer: Answer }
+
 data ChunkPlan { size: u8, answer: Answer }
-type Method = with_data(go_ahead: Answer) | in_chunks(List<ChunkPlan>) | give_up
+
+type Method =
+  | with_data(go_ahead: Answer)
+  | in_chunks(List<ChunkPlan>)
+  | give_up(after: List<ChunkPlan>)
+
+table Restart | command: Str {
+  reset       | "RSET"
+  hello       | "EHLO pc"
+}
 
 data Plan {
+  before: Aside,
   sender: Answer,
-  recipients: List<Answer>,
+  recipients: List<RecipientPlan>,
   lines: List<Line>,
   method: Method,
   last: Answer,
+  restart: Restart,  // What follows a message that wasn't accepted.
   is_multiline: Bool,
 }
+
+data Script { plans: List<Plan>, has_lf_alone: Bool }
 
 // A reply, with its lines joined as the table shows them. No two in a session have the same text.
 data Said { code: Int, quoted: Text }
@@ -61,59 +98,93 @@ fn Said.settles(self, stage: Str) -> Fate {
 }
 
 data Row { number: Int, sender: Text, address: Text, fate: Fate }
-data Saved { number: Int, bytes: List<u8> }
+data Saved { number: Int, bytes: List<u8>, is_finished: Bool }
 
 type Play {
+  eol: Text,
   client: List<u8> = [],
-  replies: List<Text> = ["220 mx\r\n"],
+  replies: List<Text> = [],
   rows: List<Row> = [],
   saved: List<Saved> = [],
   is_multiline: Bool = false,
 }
 
-fn Play.say(edit self, bytes: [u8], code: Int) -> Said {
-  @client.extend(bytes)
-  label = "#{@replies.size}."
-  if @is_multiline {
-    @replies.push("{code}-{label}\r\n{code}-250 b\r\n{code} c\r\n")
-    Said { code, quoted: "{code} {label} 250 b c" }
-  } else {
-    @replies.push("{code} {label}\r\n")
-    Said { code, quoted: "{code} {label}" }
+fn Play.server(self) -> Text { @replies.join("") }
+
+fn Play.reply(edit self, code: Int, more_lines: [Str]) -> Said {
+  texts = ["#{@replies.size}."] + more_lines.map(line => Text(line))
+  var lines = ""
+  for at, text in texts {
+    lines.add("{code}{if at == texts.size - 1 { " " } else { "-" }}{text}{@eol}")
   }
+
+  @replies.push(lines)
+  Said { code, quoted: "{code} {texts.join(" ")}" }
 }
 
-fn play(plans: [Plan]) -> Play {
-  var played = Play {}
-  played.client.extend("EHLO pc\r\n")
-  played.replies.push("250-mx\r\n250-PIPELINING\r\n250 CHUNKING\r\n")
-  for at, plan in plans { played.send(at + 1, plan) }
-  _ = played.say("QUIT\r\n", 221)
+// Sends a line and any bytes that go with it, and returns the server's reply.
+fn Play.say(edit self, line: Str, code: Int, then: [u8] = []) -> Said {
+  @client.extend(concat([line, @eol, then]))
+  if line.starts_with("EHLO") { return @reply(code, ["PIPELINING", "CHUNKING"]) }
+  if @is_multiline { @reply(code, ["250 b", "c"]) } else { @reply(code, []) }
+}
+
+fn play(script: Script) -> Play {
+  var played = Play { eol: if script.has_lf_alone { "\n" } else { "\r\n" } }
+  _ = played.reply(220, [])
+  _ = played.say("EHLO pc", 250)
+  for at, plan in script.plans {
+    played.is_multiline = plan.is_multiline
+    played.step_aside(plan.before)
+    played.send(at + 1, plan)
+  }
+
+  _ = played.say("QUIT", 221)
   played
 }
 
+fn Play.step_aside(edit self, aside: Aside) {
+  match aside {
+    :nothing => {}
+    :sign_in(credentials, answer) => {
+      var line = "AUTH LOGIN"
+      for credential in credentials {
+        _ = @say(line, 334)
+        line = credential.text
+      }
+
+      _ = @say(line, answer.code_if_yes(235))
+    }
+    :start_tls(answer) => if @say("STARTTLS", answer.code_if_yes(220)).is_success() {
+      _ = @say("EHLO pc", 250)
+    }
+    :unknown_command => {
+      _ = @say("NOOP", 250)  // Straight after a chunk, it would be reported as a wrong count.
+      _ = @say("TURN", 502)
+    }
+  }
+}
+
 fn Play.send(edit self, number: Int, plan: Plan) {
-  @is_multiline = plan.is_multiline
   sender = "me{number}"
-  to_sender = @say("MAIL FROM:<{sender}>\r\n", plan.sender.code)
+  to_sender = @say("MAIL FROM:<{sender}>", plan.sender.code_if_yes(250))
   var named = List<(Text, Said)>()
-  for at, answer in plan.recipients {
-    address = "{number}.{at}"
-    code = if to_sender.is_success() { answer.code } else { 503 }
-    named.push((address, @say("RCPT TO:<{address}>\r\n", code)))
+  for recipient in plan.recipients {
+    code = if to_sender.is_success() { recipient.answer.code } else { 503 }
+    named.push((recipient.name.name, @say("RCPT TO:<{recipient.name}>", code)))
   }
 
   is_wanted = named.any(((_, said)) => said.is_success())
-  message = plan.lines.map(line => "{line.text}\r\n").join("")
+  message = plan.lines.map(line => "{line.text}\r\n").join("").replace("\r\n", @eol)
   of_message = match plan.method {
     :with_data(go_ahead) =>
       @send_data(number, message, if is_wanted { go_ahead } else { :no }, plan.last)
     :in_chunks(chunks) =>
       @send_chunks(number, message, chunks, if is_wanted { plan.last } else { :no })
-    :give_up => Fate { outcome: "abandoned", stage: "message" }
+    :give_up(chunks) => @send_chunks(number, message, chunks, none)
   }
 
-  if of_message.outcome != "accepted" { _ = @say("RSET\r\n", 250) }
+  if of_message.outcome != "accepted" { _ = @say(plan.restart.command, 250) }
   for (address, to_address) in named {
     fate = if not to_sender.is_success() {
       to_sender.settles("sender")
@@ -128,35 +199,47 @@ fn Play.send(edit self, number: Int, plan: Plan) {
 }
 
 fn Play.send_data(edit self, number: Int, message: Str, go_ahead: Answer, last: Answer) -> Fate {
-  to_data = @say("DATA\r\n", if go_ahead.code == 250 { 354 } else { go_ahead.code })
+  to_data = @say("DATA", go_ahead.code_if_yes(354))
   if to_data.code != 354 { return to_data.settles("message") }
-  @saved.push(Saved { number, bytes: message.bytes })
-  @say("\r\n{message}".replace("\r\n.", "\r\n..")[2..] + ".\r\n", last.code).settles("message")
+  @saved.push(Saved { number, bytes: message.bytes, is_finished: true })
+  @client.extend("{@eol}{message}".replace("{@eol}.", "{@eol}..")[@eol.size..])
+  @say(".", last.code_if_yes(250)).settles("message")
 }
 
+// Without an answer for the last chunk, that chunk is never sent.
 fn Play.send_chunks(
   edit self,
   number: Int,
   message: [u8],
   chunks: [ChunkPlan],
-  last: Answer,
+  last: Answer?,
 ) -> Fate {
-  var rest = message, failed: Said? = none
+  var sent = 0, failed: Said? = none
   for chunk in chunks {
-    bytes = rest.first_items(chunk.size)
-    rest = rest[bytes.size..]
-    code = if failed is none { chunk.answer.code } else { 503 }
-    said = @say(concat(["BDAT {bytes.size}\r\n", bytes]), code)
+    bytes = message[sent..].first_items(chunk.size)
+    sent += bytes.size
+    code = if failed is none { chunk.answer.code_if_yes(250) } else { 503 }
+    said = @say("BDAT {bytes.size}", code, then: bytes)
     if failed is none and not said.is_success() { failed = said }
   }
 
-  to_last =
-    @say(concat(["BDAT {rest.size} LAST\r\n", rest]), if failed is none { last.code } else { 503 })
-  @saved.push(Saved { number, bytes: message })
+  answer = last else {
+    if chunks.size > 0 {
+      @saved.push(Saved { number, bytes: message[..sent], is_finished: false })
+    }
+
+    return failed?.settles("message") else Fate { outcome: "abandoned", stage: "message" }
+  }
+
+  code = if failed is none { answer.code_if_yes(250) } else { 503 }
+  to_last = @say("BDAT {message.size - sent} LAST", code, then: message[sent..])
+  @saved.push(Saved { number, bytes: message, is_finished: true })
   (failed else to_last).settles("message")
 }
 
 data Found { rows: List<Row> = [], saved: List<Saved> = [], problem_count: Int }
+
+fn Play.truth(self) -> Found { Found { rows: @rows, saved: @saved, problem_count: 0 } }
 
 fn fate_in(verdict: outcomes.Verdict) -> Fate {
   reply = verdict.reply.map(it => Text("{it.code} {it.texts().join(" ")}".trim())) else "-"
@@ -173,8 +256,8 @@ fn unpack(client: [u8], server: [u8]) -> Found {
       found.rows.push(Row { number, sender, address: verdict.address, fate: fate_in(verdict) })
     }
 
-    if transaction.message is some(message) and message.is_finished {
-      found.saved.push(Saved { number, bytes: message.bytes })
+    if transaction.message is some(message) {
+      found.saved.push(Saved { number, bytes: message.bytes, is_finished: message.is_finished })
     }
   }
 
@@ -184,6 +267,7 @@ fn unpack(client: [u8], server: [u8]) -> Found {
 // Damage may hide outcomes and the later recipients, but it mustn't invent, move or change any.
 // The reply at the end of a file may have lost some of its text.
 fn expect_nothing_false(found: Found, played: Play) {
+  expect_true_messages(found, played)
   expect found.rows.size <= played.rows.size
   for at, row in found.rows {
     real = played.rows[at]
@@ -197,41 +281,60 @@ fn expect_nothing_false(found: Found, played: Play) {
   }
 }
 
-test "finds every outcome and every message" (plans: List<Plan>) {
-  played = play(plans)
-  expect unpack(played.client, played.replies.join(""))
-    == Found { rows: played.rows, saved: played.saved, problem_count: 0 }
+// The last message may be cut short, even between the CR and the LF that follow its lone dot.
+fn expect_true_messages(found: Found, played: Play) {
+  expect found.saved.size <= played.saved.size
+  for at, saved in found.saved {
+    real = played.saved[at]
+    if saved.is_finished or at < found.saved.size - 1 {
+      expect saved == real
+    } else {
+      expect saved.number == real.number and concat([real.bytes, "\r"]).starts_with(saved.bytes)
+    }
+  }
 }
 
-test "prints those outcomes and saves those messages" (first: Plan, second: Plan) with scenarios {
-  played = play([first, second])
+test "finds every outcome and every message" (script: Script) {
+  played = play(script)
+  expect unpack(played.client, played.server()) == played.truth()
+}
+
+test "prints those outcomes and saves those messages" (
+  first: Plan,
+  second: Plan,
+  has_lf_alone: Bool,
+) with scenarios {
+  played = play(Script { plans: [first, second], has_lf_alone })
   scenarios.run(program.main, autostart: false, () => {
     write_file("c", played.client)
-    write_file("s", played.replies.join(""))
+    write_file("s", played.server())
     result = run_command("c s out")
     expect result.exit_code == 0 and result.stderr == ""
     table_rows = result.stdout.lines().filter(line => line.starts_with("  <"))
     expect table_rows.map(line => line.words().list().join(" ")) == played.rows.map(
       row => "<{row.address}> {row.fate.outcome} {row.fate.stage} {row.fate.reply}"
     )
-    for saved in played.saved {
-      expect read_file_bytes("out/message-00{saved.number}.eml") == saved.bytes
+    expect not result.stdout.contains(Credential.secret.text)
+    for number in 1..=2 {
+      for (ending, is_finished) in [("eml", true), ("partial", false)] {
+        saved =
+          played.saved.first_where(it => it.number == number and it.is_finished == is_finished)
+        expect read_file_bytes("out/message-00{number}.{ending}") == saved?.bytes
+      }
     }
   })
 }
 
-test "a client's file that's cut short says nothing false" (plans: List<Plan>) {
-  played = play(plans)
-  start = "EHLO pc\r\n".size
-  found =
-    unpack(played.client[..start + Sim.below(played.client.size - start)], played.replies.join(""))
+test "a client's file that's cut short says nothing false" (script: Script) {
+  played = play(script)
+  start = "EHLO pc{played.eol}".size
+  found = unpack(played.client[..start + Sim.below(played.client.size - start)], played.server())
   expect_nothing_false(found, played)
-  expect played.saved.first_items(found.saved.size) == found.saved
 }
 
-test "a server's file that's cut short says nothing false" (plans: List<Plan>) {
-  played = play(plans)
-  server = played.replies.join("")
+test "a server's file that's cut short says nothing false" (script: Script) {
+  played = play(script)
+  server = played.server()
   start = played.replies[0].size
   expect_nothing_false(
     unpack(played.client, server[..start + Sim.below(server.size - start)]),
@@ -245,20 +348,23 @@ fn can_pass_for_retry(plan: Plan) -> Bool {
   plan.method is :with_data(_) and plan.lines.first_where(line => line != :blank) == :start
 }
 
-test "a reply that's lost or repeated says nothing false" (plans: List<Plan>, is_lost: Bool) {
-  if not is_lost and plans.any(can_pass_for_retry) { return }
-  played = play(plans)
+test "a reply that's lost or repeated says nothing false" (script: Script, is_lost: Bool) {
+  if not is_lost and script.plans.any(can_pass_for_retry) { return }
+  played = play(script)
   var replies = copy played.replies
   at = 1 + Sim.below(replies.size - 2)
   if is_lost { _ = replies.remove(at) } else { replies.insert(at, copy replies[at]) }
   found = unpack(played.client, replies.join(""))
+
+  // Without its challenge, an empty credential is a blank line, which a server needn't answer.
+  if is_lost and played.replies[at].starts_with("334") and found == played.truth() { return }
   expect found.problem_count > 0
   expect_nothing_false(found, played)
 }
 
-test "no damaged byte makes the program panic" (plans: List<Plan>, in_client: Bool, byte: u8) {
-  played = play(plans)
-  var client = copy played.client, server = played.replies.join("").into_bytes()
+test "no damaged byte makes the program panic" (script: Script, in_client: Bool, byte: u8) {
+  played = play(script)
+  var client = copy played.client, server = played.server().into_bytes()
   edit side = if in_client { client } else { server }
   side[Sim.below(side.size)] = byte
   _ = unpack(client, server) catch session.NotSmtp { .. } { return }

@@ -52,7 +52,8 @@ type Reader {
   sure_count: Size = 0,  // How many exchanges are known to have the right reply.
   // The first refused DATA since then, if commands seemed to follow.
   unsure_refusal: Place? = none,
-  is_matching: Bool = true,  // False once no more replies can be matched.
+  is_matching: Bool = true,     // False once no more replies can be matched.
+  is_signing_in: Bool = false,  // True from an AUTH until the next MAIL or RCPT.
   session: Session = Session {},
 }
 
@@ -75,6 +76,7 @@ fn Reader.read_command(edit self) {
   if line.last() != '\n' and command != :quit { return @stop(:cut_command) }
   if line.trim().is_empty() { return @skip_blank_line() }
 
+  if command is :mail(_) | :recipient(_) { @is_signing_in = false }
   match command {
     :hello(is_extended) => @read_hello(is_extended)
     :start_data => @read_data()
@@ -108,7 +110,14 @@ fn Reader.read_hello(edit self, is_extended: Bool) {
 }
 
 fn Reader.read_data(edit self) {
-  match @exchange(:command(:start_data)) {
+  reply = @exchange(:command(:start_data))
+
+  // "DATA" is valid base64, so this line may be a user's name, and the next one their password.
+  if @is_signing_in and reply?.code != 354 and looks_like_message(@client[@at..]) {
+    return @stop(:unclear_data)
+  }
+
+  match reply {
     some(refusal) if refusal.is_failure() => {
       if looks_like_message(@client[@at..]) { return @read_unwanted_message(refusal) }
       if @unsure_refusal is none {
@@ -201,13 +210,17 @@ fn Reader.check_chunk_was_skipped(edit self, refusal: Reply) {
   }
 }
 
-// The line after each challenge is a credential, whatever it looks like, and isn't kept.
+// The line after each challenge is a credential, and isn't kept. "MAIL FROM:" isn't base64, though,
+// so a challenge that's there twice doesn't hide the start of a transaction.
 fn Reader.read_sign_in(edit self) {
+  @is_signing_in = true
   var reply = @exchange(:command(:sign_in))
   while @at < @client.size {
+    next = @client[@at..].cut('\n').0
+    is_command = commands.is_command(next)
     is_challenged = match reply {
-      some(answer) => answer.code == 334
-      none => not commands.is_command(@client[@at..].cut('\n').0)
+      some(answer) => answer.code == 334 and not (is_command and commands.parse(next) is :mail(_))
+      none => not is_command
     }
 
     if not is_challenged { return }

@@ -130,8 +130,22 @@ test "a credential isn't a command, even if it's spelled like one" {
 }
 
 test "messages are still found after a sign-in that has no replies" {
-  expect pairs("AUTH LOGIN|YQ==|DATA|hi|.", "220")
-    == "sign_in ?, sign_in ?, start_data ?, [hi|] ?, no_reply at client 1"
+  expect pairs("AUTH LOGIN|YQ==|MAIL FROM:<me>|DATA|hi|.", "220")
+    == "sign_in ?, sign_in ?, me ?, start_data ?, [hi|] ?, no_reply at client 1"
+}
+
+test "a password isn't saved as a message after a name that's spelled DATA" {
+  client = "AUTH LOGIN|DATA|c2VjcmV0|MAIL FROM:<me>"
+  expect pairs(client, "220")
+    == "sign_in ?, start_data ?, no_reply at client 1, unclear_data at client 2"
+  expect pairs(client, "220|535|530") == "sign_in 535, start_data 530, unclear_data at client 2"
+  expect pairs("AUTH PLAIN AGEAYg==|DATA|hi|.", "220|235|354|250")
+    == "sign_in 235, start_data 354, [hi|] 250"
+}
+
+test "a repeated challenge doesn't hide the MAIL after a sign-in" {
+  expect pairs("AUTH LOGIN|YQ==|MAIL FROM:<me>", "220|334|334|235|250")
+    == "sign_in ?, sign_in ?, me ?, out_of_step at server 4"
 }
 
 test "reading stops where TLS starts, unless it was refused or has been decrypted" {
