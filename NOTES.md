@@ -28,7 +28,8 @@ Outcomes
 - A refused DATA decides for the recipients named before it, unless a message is sent after all.
 - A 421 that ends the server's file answers every command that's left, and defers the recipients of
   an unfinished message.
-- RSET, EHLO, HELO, STARTTLS and a new MAIL end a transaction, unless they're refused.
+- RSET, EHLO, HELO, STARTTLS and a new MAIL end a transaction, unless they're refused with anything
+  but 421.
 
 Reading
 - Only CR LF, a dot and CR LF end a message. LF does instead if the client's file has no CR LF at all.

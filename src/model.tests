@@ -107,11 +107,15 @@ type Play {
   rows: List<Row> = [],
   saved: List<Saved> = [],
   is_multiline: Bool = false,
+  hang_up_at: Int? = none,  // Which of the server's replies is a 421, and its last.
+  notice: Said? = none,     // That 421, once it's been sent.
 }
 
 fn Play.server(self) -> Text { @replies.join("") }
 
-fn Play.reply(edit self, code: Int, more_lines: [Str]) -> Said {
+fn Play.reply(edit self, planned: Int, more_lines: [Str]) -> Said {
+  if @notice is some(notice) { return notice }
+  code = if @hang_up_at == @replies.size { 421 } else { planned }
   texts = ["#{@replies.size}."] + more_lines.map(line => Text(line))
   var lines = ""
   for at, text in texts {
@@ -119,7 +123,9 @@ fn Play.reply(edit self, code: Int, more_lines: [Str]) -> Said {
   }
 
   @replies.push(lines)
-  Said { code, quoted: "{code} {texts.join(" ")}" }
+  said = Said { code, quoted: "{code} {texts.join(" ")}" }
+  if code == 421 { @notice = said }
+  said
 }
 
 // Sends a line and any bytes that go with it, and returns the server's reply.
@@ -129,8 +135,9 @@ fn Play.say(edit self, line: Str, code: Int, then: [u8] = []) -> Said {
   if @is_multiline { @reply(code, ["250 b", "c"]) } else { @reply(code, []) }
 }
 
-fn play(script: Script) -> Play {
-  var played = Play { eol: if script.has_lf_alone { "\n" } else { "\r\n" } }
+// After a 421 the client goes on with all that it doesn't need a go-ahead for.
+fn play(script: Script, hang_up_at: Int? = none) -> Play {
+  var played = Play { eol: if script.has_lf_alone { "\n" } else { "\r\n" }, hang_up_at }
   _ = played.reply(220, [])
   _ = played.say("EHLO pc", 250)
   for at, plan in script.plans {
@@ -149,7 +156,7 @@ fn Play.step_aside(edit self, aside: Aside) {
     :sign_in(credentials, answer) => {
       var line = "AUTH LOGIN"
       for credential in credentials {
-        _ = @say(line, 334)
+        if @say(line, 334).code != 334 { return }
         line = credential.text
       }
 
@@ -176,7 +183,7 @@ fn Play.send(edit self, number: Int, plan: Plan) {
 
   is_wanted = named.any(((_, said)) => said.is_success())
   message = plan.lines.map(line => "{line.text}\r\n").join("").replace("\r\n", @eol)
-  of_message = match plan.method {
+  var of_message = match plan.method {
     :with_data(go_ahead) =>
       @send_data(number, message, if is_wanted { go_ahead } else { :no }, plan.last)
     :in_chunks(chunks) =>
@@ -184,7 +191,13 @@ fn Play.send(edit self, number: Int, plan: Plan) {
     :give_up(chunks) => @send_chunks(number, message, chunks, none)
   }
 
-  if of_message.outcome != "accepted" { _ = @say(plan.restart.command, 250) }
+  if of_message.outcome != "accepted" {
+    to_restart = @say(plan.restart.command, 250)
+    if to_restart.code == 421 and of_message.outcome == "abandoned" {
+      of_message = to_restart.settles("message")
+    }
+  }
+
   for (address, to_address) in named {
     fate = if not to_sender.is_success() {
       to_sender.settles("sender")
@@ -296,6 +309,11 @@ fn expect_true_messages(found: Found, played: Play) {
 
 test "finds every outcome and every message" (script: Script) {
   played = play(script)
+  expect unpack(played.client, played.server()) == played.truth()
+}
+
+test "finds them when the server hangs up at any point" (script: Script) {
+  played = play(script, hang_up_at: Sim.below(play(script).replies.size))
   expect unpack(played.client, played.server()) == played.truth()
 }
 

@@ -77,3 +77,8 @@ test "a server that hangs up defers everyone whose message it hadn't taken" {
   expect judged(whole, "250|250|250|354|250|421")
     == "a accepted at message 250, b accepted at message 250"
 }
+
+test "a transaction that was batched behind a 421 is deferred by itself" {
+  expect judged("RCPT TO:<a>|RSET|MAIL FROM:<y>|RCPT TO:<b>", "250|421")
+    == "a deferred at message 421, b deferred at sender 421"
+}

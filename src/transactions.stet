@@ -67,11 +67,10 @@ fn Grouper.add(edit self, exchange: Exchange) {
       // The transaction stays open, since the client may try DATA again.
       @open.refused_data = RefusedData { reply: refusal, recipient_count: @open.recipients.size }
     }
-    :command(:hello(_) | :start_tls | :reset) => if failure_in(reply) is none { @close(:abandoned) }
-    :command(:quit) | :end_of_file => match reply {
-      some(notice) if notice.code == 421 => @close(:hung_up(notice))
-      else => @close(:abandoned)
+    :command(:hello(_) | :start_tls | :reset) => if refusal_in(reply) is none {
+      @close(ending_for(reply))
     }
+    :command(:quit) | :end_of_file => @close(ending_for(reply))
     :command(:start_chunk(_) | :sign_in | :other | :unrecognized) => {}
     :chunk(bytes, finishes_message) => @add_piece(bytes, finishes_message, reply)
     :dotted_message(bytes, is_finished) => {
@@ -83,8 +82,8 @@ fn Grouper.add(edit self, exchange: Exchange) {
 }
 
 fn Grouper.add_sender(edit self, take sender: Request) {
-  if failure_in(sender.reply) is some(refusal) and @open.survives_mail(refusal) { return }
-  @close(if sender.reply is none { :not_seen } else { :abandoned })
+  if refusal_in(sender.reply) is some(refusal) and @open.survives_mail(refusal) { return }
+  @close(if sender.reply is none { :not_seen } else { ending_for(sender.reply) })
   @open.sender = sender
 }
 
@@ -121,6 +120,18 @@ fn Transaction.is_empty(self) -> Bool {
 
 fn failure_in(reply: Reply?) -> Reply? {
   if (try reply).is_failure() { reply } else { none }
+}
+
+// A refusal leaves a transaction as it was. A 421 doesn't, since the server is hanging up.
+fn refusal_in(reply: Reply?) -> Reply? {
+  if reply?.code == 421 { none } else { failure_in(reply) }
+}
+
+// How a transaction ends when the client moves on, and gets this reply.
+fn ending_for(reply: Reply?) -> Ending {
+  from reply
+
+  if reply is some(notice) and notice.code == 421 { :hung_up(notice) } else { :abandoned }
 }
 
 pub spec fn recipients_named(exchanges: [Exchange]) -> [Request] {

@@ -50,3 +50,9 @@ test "chunks are joined up to the last one" {
   expect grouped("MAIL FROM:<x>|BDAT 1|.BDAT 4 LAST|.a|BDAT 1|bDATA|c|.", "250|250|250|250|354|250")
     == "x to [..a|], nobody to [b], nobody to [c|]"
 }
+
+test "two messages aren't joined when the server hangs up between them" {
+  restart = each("RSET|", "EHLO pc|", "")
+  expect grouped("MAIL FROM:<x>|BDAT 1|a{restart}MAIL FROM:<y>|BDAT 1 LAST|b", "250|250|421")
+    == "x to [a], y to [b]"
+}
