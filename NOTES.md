@@ -35,6 +35,8 @@ Reading
 - Only CR LF, a dot and CR LF end a message. LF does instead if the client's file has no CR LF at all.
 - The client's file has to start with a command. The server's greeting and its reply to QUIT may be
   missing.
+- Files that end together in the middle of a transaction are cut short. Between two transactions
+  they count as whole, since many clients hang up without QUIT.
 - A pair of files holds one session, so nothing after QUIT is read.
 - Reading stops at STARTTLS, unless it was refused or readable commands follow.
 - Reading stops at an unknown command, unless the server refused it. LMTP and BURL aren't supported.

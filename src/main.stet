@@ -10,6 +10,7 @@ import ./problems { Side }
 import ./report
 import ./session
 import ./transactions { Transaction }
+import ./warnings
 
 // Saves the messages from an SMTP session, and lists what became of each recipient.
 data Options {
@@ -76,11 +77,12 @@ fn run(options: Options) -> u8 {
     fail Failure.write_failed("the table is incomplete: {e.text()}")
   }
 
-  for problem in found.problems {
+  problems = warnings.about(client, found, all)
+  for problem in problems {
     _ = report_error(1, "{options.name_of(problem.side)}:{problem.line}: {problem.kind.message()}")
   }
 
-  if found.problems.is_empty() { 0 } else { 1 }
+  if problems.is_empty() { 0 } else { 1 }
 }
 
 // Prints the message on standard error, with any control characters escaped, and returns the code.

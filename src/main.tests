@@ -51,6 +51,16 @@ test "a session that's cut short gives a partial file, warnings and exit code 1"
   })
 }
 
+test "so do two files that end together after a chunk" with scenarios {
+  with_session("MAIL FROM:<x>|RCPT TO:<a>|BDAT 4|hi", "220|250|250|250", () => {
+    result = run_command("c s out")
+    expect result.exit_code == 1 and result.stdout.contains("0 of 1 recipient, 1 unknown.")
+    expect result.stderr
+      == "smtp-unpack: c:4: both files end here, in the middle of a transaction\n"
+    expect read_file("out/message-001.partial") == "hi\r\n"
+  })
+}
+
 test "an address or a reply can't control the terminal or widen the table" with scenarios {
   long = "b".repeat(100)
   client = "MAIL FROM:<\u{1b}[2J>|RCPT TO:<a\ra>|RCPT TO:<{long}>|QUIT"

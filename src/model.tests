@@ -6,6 +6,7 @@ import ./main as program
 import ./outcomes
 import ./session
 import ./transactions
+import ./warnings
 
 // Yes comes up more often, so that most sessions get as far as a message.
 table Answer | code: Int {
@@ -100,12 +101,17 @@ fn Said.settles(self, stage: Str) -> Fate {
 data Row { number: Int, sender: Text, address: Text, fate: Fate }
 data Saved { number: Int, bytes: List<u8>, is_finished: Bool }
 
+// How much of each side had been sent when a reply came.
+data Pause { client_size: Size, reply_count: Size, is_in_transaction: Bool }
+
 type Play {
   eol: Text,
   client: List<u8> = [],
   replies: List<Text> = [],
   rows: List<Row> = [],
   saved: List<Saved> = [],
+  pauses: List<Pause> = [],
+  is_in_transaction: Bool = false,
   is_multiline: Bool = false,
   hang_up_at: Int? = none,  // Which of the server's replies is a 421, and its last.
   notice: Said? = none,     // That 421, once it's been sent.
@@ -123,6 +129,12 @@ fn Play.reply(edit self, planned: Int, more_lines: [Str]) -> Said {
   }
 
   @replies.push(lines)
+  @pauses.push(Pause {
+    client_size: @client.size,
+    reply_count: @replies.size,
+    is_in_transaction: @is_in_transaction,
+  })
+
   said = Said { code, quoted: "{code} {texts.join(" ")}" }
   if code == 421 { @notice = said }
   said
@@ -174,6 +186,7 @@ fn Play.step_aside(edit self, aside: Aside) {
 
 fn Play.send(edit self, number: Int, plan: Plan) {
   sender = "me{number}"
+  @is_in_transaction = true
   to_sender = @say("MAIL FROM:<{sender}>", plan.sender.code_if_yes(250))
   var named = List<(Text, Said)>()
   for recipient in plan.recipients {
@@ -191,6 +204,7 @@ fn Play.send(edit self, number: Int, plan: Plan) {
     :give_up(chunks) => @send_chunks(number, message, chunks, none)
   }
 
+  @is_in_transaction = false
   if of_message.outcome != "accepted" {
     to_restart = @say(plan.restart.command, 250)
     if to_restart.code == 421 and of_message.outcome == "abandoned" {
@@ -216,6 +230,7 @@ fn Play.send_data(edit self, number: Int, message: Str, go_ahead: Answer, last: 
   if to_data.code != 354 { return to_data.settles("message") }
   @saved.push(Saved { number, bytes: message.bytes, is_finished: true })
   @client.extend("{@eol}{message}".replace("{@eol}.", "{@eol}..")[@eol.size..])
+  @is_in_transaction = false
   @say(".", last.code_if_yes(250)).settles("message")
 }
 
@@ -245,6 +260,7 @@ fn Play.send_chunks(
   }
 
   code = if failed is none { answer.code_if_yes(250) } else { 503 }
+  @is_in_transaction = false
   to_last = @say("BDAT {message.size - sent} LAST", code, then: message[sent..])
   @saved.push(Saved { number, bytes: message, is_finished: true })
   (failed else to_last).settles("message")
@@ -261,8 +277,9 @@ fn fate_in(verdict: outcomes.Verdict) -> Fate {
 
 fn unpack(client: [u8], server: [u8]) -> Found {
   parsed = session.read_session(client, server)
-  var found = Found { problem_count: parsed.problems.size }
-  for at, transaction in transactions.group(parsed.exchanges) {
+  all = transactions.group(parsed.exchanges)
+  var found = Found { problem_count: warnings.about(client, parsed, all).size }
+  for at, transaction in all {
     number = at + 1
     sender = transaction.sender?.address else ""
     for verdict in outcomes.judge(transaction) {
@@ -358,6 +375,32 @@ test "a server's file that's cut short says nothing false" (script: Script) {
     unpack(played.client, server[..start + Sim.below(server.size - start)]),
     played,
   )
+}
+
+test "files that end together are reported if that's in a transaction" (script: Script) {
+  played = play(script)
+  pause = sim.one_of(played.pauses[1..])
+  found = unpack(played.client[..pause.client_size], played.replies[..pause.reply_count].join(""))
+  expect_nothing_false(found, played)
+
+  // No readable command follows a STARTTLS that comes last, so that's reported as encrypted.
+  is_encrypted = played.replies[pause.reply_count - 1].starts_with("220")
+  expect (found.problem_count > 0) == (pause.is_in_transaction or is_encrypted)
+}
+
+test "files that are both cut anywhere leave nothing unknown without a warning" (script: Script) {
+  played = play(script)
+  server = played.server()
+  start = played.pauses[1].client_size
+  found = unpack(
+    played.client[..start + Sim.below(played.client.size - start)],
+    server[..3 + Sim.below(server.size - 3)],
+  )
+  expect_nothing_false(found, played)
+  if found.problem_count == 0 {
+    expect found.rows.all(row => row.fate.outcome != "unknown")
+    expect found.saved == played.saved[..found.saved.size]
+  }
 }
 
 // With a reply too many, a message that opens with the line "DATA" can give the very bytes of a

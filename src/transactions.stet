@@ -37,6 +37,9 @@ pub data Transaction {
   ending: Ending = :not_seen,
 }
 
+// Whether nothing was seen to end it: no last piece of a message, no fresh start and no 421.
+pub fn Transaction.is_open(self) -> Bool { @ending is :not_seen and @message?.is_finished != true }
+
 pub fn group(exchanges: [Exchange]) -> List<Transaction> {
   // Each RCPT is in one transaction, in the order that they were sent, and keeps its own reply.
   claim recipients_of(result) == recipients_named(exchanges)
