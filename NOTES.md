@@ -7,6 +7,11 @@
   those would mislead, so there are two more outcomes, `abandoned` and `unknown`.
 - **What about a leading dot that isn't doubled?** It's removed too, as RFC 5321 (4.5.2) tells the
   server to, so the file holds what the server stored.
+- **What about a DATA that gets a 354 straight after a refused DATA?** The same bytes come from a
+  message whose first line is `DATA`, if the server's file has a reply too many, and then a refused
+  recipient would look accepted. So the replies since the previous 354 aren't used, and a warning
+  names the line, which is left out of the message. The price is that a client which really did try
+  again at once gets `unknown` too.
 
 ## Rules that must always hold
 1. Nobody is shown as accepted unless the server accepted both their address and the finished
@@ -52,6 +57,10 @@ When the two sides disagree
 - A reply that was lost or added doesn't always cause such a mismatch, if the session lacks the 221
   that answers QUIT. The outcomes are then shown as matched, with a warning if a command or a reply
   is left over.
+- Damage that leaves the bytes of an ordinary session can't be seen at all, and the outcomes may then
+  be wrong with no warning. Examples are a lost reply with an added one, a lost reply in a session
+  that has no 221, and a lost reply before a DATA that's tried again at once, which looks like a
+  message that opens with `DATA`.
 - What follows a refused or unanswered DATA is a message if its first line isn't a command, or if a
   lone dot comes before the next DATA or BDAT. Otherwise it's commands after a refusal, as the
   server took it to be, and reading stops if there was no reply.

@@ -4,6 +4,7 @@ import sim
 import server/scenarios { read_file_bytes, run_command, write_file }
 import ./main as program
 import ./outcomes
+import ./problems
 import ./session
 import ./transactions
 import ./warnings
@@ -266,9 +267,9 @@ fn Play.send_chunks(
   (failed else to_last).settles("message")
 }
 
-data Found { rows: List<Row> = [], saved: List<Saved> = [], problem_count: Int }
+data Found { rows: List<Row> = [], saved: List<Saved> = [], warnings: List<problems.Kind> = [] }
 
-fn Play.truth(self) -> Found { Found { rows: @rows, saved: @saved, problem_count: 0 } }
+fn Play.truth(self) -> Found { Found { rows: @rows, saved: @saved } }
 
 fn fate_in(verdict: outcomes.Verdict) -> Fate {
   reply = verdict.reply.map(it => Text("{it.code} {it.texts().join(" ")}".trim())) else "-"
@@ -278,7 +279,7 @@ fn fate_in(verdict: outcomes.Verdict) -> Fate {
 fn unpack(client: [u8], server: [u8]) -> Found {
   parsed = session.read_session(client, server)
   all = transactions.group(parsed.exchanges)
-  var found = Found { problem_count: warnings.about(client, parsed, all).size }
+  var found = Found { warnings: warnings.about(client, parsed, all).map(it => it.kind) }
   for at, transaction in all {
     number = at + 1
     sender = transaction.sender?.address else ""
@@ -385,7 +386,7 @@ test "files that end together are reported if that's in a transaction" (script: 
 
   // No readable command follows a STARTTLS that comes last, so that's reported as encrypted.
   is_encrypted = played.replies[pause.reply_count - 1].starts_with("220")
-  expect (found.problem_count > 0) == (pause.is_in_transaction or is_encrypted)
+  expect (found.warnings != []) == (pause.is_in_transaction or is_encrypted)
 }
 
 test "files that are both cut anywhere leave nothing unknown without a warning" (script: Script) {
@@ -397,21 +398,24 @@ test "files that are both cut anywhere leave nothing unknown without a warning" 
     server[..3 + Sim.below(server.size - 3)],
   )
   expect_nothing_false(found, played)
-  if found.problem_count == 0 {
+  if found.warnings == [] {
     expect found.rows.all(row => row.fate.outcome != "unknown")
     expect found.saved == played.saved[..found.saved.size]
   }
 }
 
-// With a reply too many, a message that opens with the line "DATA" can give the very bytes of a
-// sound session, in which DATA is refused and then tried again.
-fn can_pass_for_retry(plan: Plan) -> Bool {
-  plan.method is :with_data(_) and plan.lines.first_where(line => line != :blank) == :start
+// A DATA that may be a second try is read as one, so a message that opens with that line loses it.
+fn Play.drop_opening_data(edit self, found: Found) {
+  for at, saved in found.saved {
+    if saved == @saved[at] { continue }
+    rest = @saved[at].bytes.trim_start().strip_prefix("DATA{@eol}") else panic("it opens with DATA")
+    @saved[at].bytes = copy rest
+    return
+  }
 }
 
 test "a reply that's lost or repeated says nothing false" (script: Script, is_lost: Bool) {
-  if not is_lost and script.plans.any(can_pass_for_retry) { return }
-  played = play(script)
+  var played = play(script)
   var replies = copy played.replies
   at = 1 + Sim.below(replies.size - 2)
   if is_lost { _ = replies.remove(at) } else { replies.insert(at, copy replies[at]) }
@@ -419,7 +423,8 @@ test "a reply that's lost or repeated says nothing false" (script: Script, is_lo
 
   // Without its challenge, an empty credential is a blank line, which a server needn't answer.
   if is_lost and played.replies[at].starts_with("334") and found == played.truth() { return }
-  expect found.problem_count > 0
+  expect found.warnings != []
+  if not is_lost and found.warnings.has(:unclear_retry) { played.drop_opening_data(found) }
   expect_nothing_false(found, played)
 }
 

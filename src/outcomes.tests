@@ -31,12 +31,20 @@ test "a deferred sender defers the recipients who were batched behind it" {
 test "a refused DATA counts, unless a second try gets further" {
   expect judged("{envelope}|DATA|QUIT", "250|250|250|451|221")
     == "a deferred at message 451, b deferred at message 451"
-  expect judged("{envelope}|DATA|DATA|hi|.", "250|250|250|451|354|250")
+  expect judged("{envelope}|DATA|NOOP|DATA|hi|.", "250|250|250|451|250|354|250")
     == "a accepted at message 250, b accepted at message 250"
-  expect judged("{envelope}|DATA|DATA|hi", "250|250|250|451|354")
+  expect judged("{envelope}|DATA|NOOP|DATA|hi", "250|250|250|451|250|354")
     == "a unknown at message, b unknown at message"
-  expect judged("{envelope}|DATA|DATA|hi", "250|250|250|451|354|250")
+  expect judged("{envelope}|DATA|NOOP|DATA|hi", "250|250|250|451|250|354|250")
     == "a unknown at message, b unknown at message"
+}
+
+test "a reply too many before a message that opens with DATA doesn't get anyone accepted" {
+  // The refusal is b's, unless DATA was refused and at once tried again. Later mail isn't in doubt.
+  expect judged(
+    "{envelope}|DATA|DATA|hi|.|RCPT TO:<c>|DATA|bye|.",
+    "250|250|250|{each(451, 550)}|354|250|250|354|250",
+  ) == "a unknown at address, b unknown at address, c accepted at message 250"
 }
 
 test "a refused DATA says nothing about someone who's named after it" {

@@ -10,6 +10,7 @@ pub type Kind =
   | spare_reply
   | not_a_command
   | unclear_data
+  | unclear_retry
   | bad_chunk
   | wrong_count
   | text_as_commands
@@ -27,6 +28,7 @@ pub table Kind.message(self) -> Str {
   :spare_reply      => "there's no command for this reply, or for any after it"
   :not_a_command    => "this isn't a known command, so the rest of the file wasn't read"
   :unclear_data     => "there's no telling whether a message follows, so the rest wasn't read"
+  :unclear_retry    => "this DATA may be the message's first line, so the replies before it weren't used"
   :bad_chunk        => "this BDAT can't be read, so the rest of the file wasn't read"
   :wrong_count      => "no command follows this chunk, so its count is wrong, and the rest wasn't read"
   :text_as_commands => "the server wasn't expecting this text, so its later replies weren't used"
@@ -37,10 +39,10 @@ pub table Kind.message(self) -> Str {
 // Whether the files contradict what was made of them, and don't merely end too soon.
 pub table Kind.is_contradiction(self) -> Bool {
   :cut_command or :cut_message or :encrypted or :unclear_data => false
-  :cut_transaction                                 => false
-  :no_reply or :unreadable_reply or :spare_reply   => false
-  :not_a_command or :bad_chunk or :wrong_count     => true
-  :text_as_commands or :after_quit or :out_of_step => true
+  :cut_transaction or :unclear_retry                          => false
+  :no_reply or :unreadable_reply or :spare_reply              => false
+  :not_a_command or :bad_chunk or :wrong_count                => true
+  :text_as_commands or :after_quit or :out_of_step            => true
 }
 
 pub type Side = client | server

@@ -110,6 +110,7 @@ fn Reader.read_hello(edit self, is_extended: Bool) {
 }
 
 fn Reader.read_data(edit self) {
+  @check_second_try()
   reply = @exchange(:command(:start_data))
 
   // "DATA" is valid base64, so this line may be a user's name, and the next one their password.
@@ -129,6 +130,16 @@ fn Reader.read_data(edit self) {
     // a lone dot in it.
     none if not looks_like_message(@client[@at..]) => @stop(:unclear_data)
     else => _ = @exchange(@read_dotted_message())
+  }
+}
+
+// A DATA that gets a 354 straight after a refused one looks just like a message whose first line is
+// "DATA", after one reply too many. The two readings only agree again from that 354 on.
+fn Reader.check_second_try(edit self) {
+  is_second = @session.exchanges.last()?.sent is some(:command(:start_data))
+  if is_second and @peek_reply()?.code == 354 {
+    @drop_unsure_replies()
+    @report_client(:unclear_retry)
   }
 }
 
@@ -335,9 +346,13 @@ fn can_answer(sent: Sent, reply: Reply) -> Bool {
 // A reply is missing or extra somewhere before this line of the server's file. Any match since the
 // last sure one could be off by one, and give a recipient somebody else's reply.
 fn Reader.lose_step(edit self, line: Size) {
-  for edit exchange in @session.exchanges[@sure_count..] { exchange.reply = none }
+  @drop_unsure_replies()
   @report_server(:out_of_step, line)
   @is_matching = false
+}
+
+fn Reader.drop_unsure_replies(edit self) {
+  for edit exchange in @session.exchanges[@sure_count..] { exchange.reply = none }
 }
 
 // Gives up on the rest of the server's file. The client's messages can still be extracted.

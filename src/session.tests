@@ -218,6 +218,18 @@ test "commands that were read on the word of a misplaced refusal are taken back"
     == "a 250, start_data 550, wrong_count at client 3, unclear_data at client 2"
 }
 
+test "a second DATA that may be the message's first line is reported" {
+  expect pairs("RCPT TO:<a>|DATA|DATA|hi|.", "220|250|550|354|250")
+    == "a ?, start_data ?, start_data 354, [hi|] 250, unclear_retry at client 3"
+  expect pairs("DATA|DATA|QUIT", "220|451|451|221") == "start_data 451, start_data 451, quit 221"
+}
+
+test "damage that leaves an ordinary session can't be seen" {
+  // These are also the files of a second try at DATA, if a's refusal was lost. See NOTES.md.
+  expect pairs("RCPT TO:<a>|RCPT TO:<b>|DATA|DATA|hi|.", "220|250|451|354|250")
+    == "a 250, b 451, start_data 354, [DATA|hi|] 250"
+}
+
 test "half a command isn't taken for a message's text" {
   expect pairs_in("BDAT 3\r\n1\r\nBDA", "250") == "(1|) 250, cut_command at client 3"
   expect pairs_in("DATA\r\nRSE", "554") == "start_data 554, cut_command at client 2"
