@@ -27,6 +27,19 @@ pub data Session {
 pub data NotSmtp { side: problems.Side }
 
 pub fn read_session(client: [u8], server: [u8]) -> Session {
+  spec answers = replies.parse(server)
+  spec first_turn = if has_greeting(client, answers) { 1 } else { 0 }
+
+  // After the greeting, the nth thing that was sent has the nth reply or none, and never another's.
+  claim if succeeds { is_in_turn(result.exchanges, answers, first_turn) }
+
+  // Unless there's a warning, no reply is missing but QUIT's, and none is left over.
+  claim if succeeds and result.problems.is_empty() {
+    is_answered(result.exchanges)
+      and first_turn + result.exchanges.size >= answers.all.size
+      and answers.unreadable_line is none
+  }
+
   parsed = replies.parse(server)
   if parsed.unreadable_line == 1 { fail NotSmtp { side: :server } }
 
@@ -35,8 +48,8 @@ pub fn read_session(client: [u8], server: [u8]) -> Session {
 
   // A file with no CR LF at all was typed or converted on Unix.
   line_end: dots.LineEnd = if client.contains("\r\n") { :crlf } else { :lf }
-  var reader = Reader { client, line_end, server: parsed }
-  reader.skip_greeting()
+  first_reply: Size = if has_greeting(client, parsed) { 1 } else { 0 }
+  var reader = Reader { client, line_end, server: parsed, first_reply }
   while reader.at < client.size { reader.read_command() }
   reader.finish()
   take reader.session
@@ -46,9 +59,9 @@ type Reader {
   client: [u8],
   line_end: dots.LineEnd,
   server: replies.Replies,
+  first_reply: Size,     // The one that answers the first command.
   at: Size = 0,          // The first of the client's bytes that hasn't been read.
   started_at: Size = 0,  // Where the command or the message that's being read began.
-  next_reply: Size = 0,
   sure_count: Size = 0,  // How many exchanges are known to have the right reply.
   // The first refused DATA since then, if commands seemed to follow.
   unsure_refusal: Place? = none,
@@ -56,16 +69,19 @@ type Reader {
   is_signing_in: Bool = false,  // True from an AUTH until the next MAIL or RCPT.
   session: Session = Session {},
 }
+  claim is_in_turn(@session.exchanges, @server, @first_reply)
+  claim if @session.problems.is_empty() { @is_matching and is_answered(@session.exchanges) }
 
 data Place { exchange_count: Size, started_at: Size }
 
 // The greeting answers no command. A capture that started late has none, so a failure is only taken
 // for one if the client's side is at its start too.
-fn Reader.skip_greeting(edit self) {
-  first = @server.all.first() else return
-  if @has_hung_up() { return }
-  is_at_start = commands.parse(commands.first_line(@client)) is :hello(_) | :quit
-  if first.code == 220 or (first.is_failure() and is_at_start) { @next_reply = 1 }
+pub fn has_greeting(client: [u8], server: replies.Replies) -> Bool {
+  claim if server.all.first() is some(first) and first.code < 400 { result == (first.code == 220) }
+
+  first = server.all.first() else return false
+  is_at_start = commands.parse(commands.first_line(client)) is :hello(_) | :quit
+  first.code == 220 or (first.is_failure() and is_at_start)
 }
 
 fn Reader.read_command(edit self) {
@@ -74,7 +90,6 @@ fn Reader.read_command(edit self) {
 
   // Half an address would name the wrong person.
   if line.last() != '\n' and command != :quit { return @stop(:cut_command) }
-  if line.trim().is_empty() { return @skip_blank_line() }
 
   if command is :mail(_) | :recipient(_) { @is_signing_in = false }
   match command {
@@ -85,7 +100,7 @@ fn Reader.read_command(edit self) {
     :sign_in => @read_sign_in()
     :start_tls => @read_start_tls()
     :quit => @read_quit()
-    :unrecognized => @read_unrecognized()
+    :unrecognized => if line.trim().is_empty() { @read_blank_line() } else { @read_unrecognized() }
     :mail(_) | :recipient(_) | :reset | :other => _ = @exchange(:command(command))
   }
 }
@@ -97,8 +112,8 @@ fn Reader.take_line(edit self) -> [u8] {
 }
 
 // Some servers ignore a blank line, and others answer it with a syntax error.
-fn Reader.skip_blank_line(edit self) {
-  if @peek_reply() is some(reply) and 500 <= reply.code <= 502 { @next_reply += 1 }
+fn Reader.read_blank_line(edit self) {
+  if @peek_reply()?.code is some(500..=502) { _ = @exchange(:command(:unrecognized)) }
 }
 
 // A successful HELO withdraws the extensions, and a refused greeting changes nothing.
@@ -138,8 +153,8 @@ fn Reader.read_data(edit self) {
 fn Reader.check_second_try(edit self) {
   is_second = @session.exchanges.last()?.sent is some(:command(:start_data))
   if is_second and @peek_reply()?.code == 354 {
-    @drop_unsure_replies()
     @report_client(:unclear_retry)
+    @drop_unsure_replies()
   }
 }
 
@@ -164,14 +179,20 @@ fn starts_with_text(rest: [u8]) -> Bool {
 fn Reader.read_unwanted_message(edit self, refusal: Reply) {
   from refusal
 
+  proved require refusal.is_failure()
+  proved require @session.exchanges.last() is some(last)
+    and last.sent is :command(:start_data)
+    and reply_in_turn(@server, @first_reply + @session.exchanges.size - 1) == refusal
+
   sent = @read_dotted_message()
-  @session.exchanges.push(Exchange { sent, reply: refusal })
 
   // If a 354 is still to come, it may be the real reply to this DATA.
-  if @server.all[@next_reply..].any(reply => reply.code == 354) {
+  if @server.all[@next_reply()..].any(reply => reply.code == 354) {
     @lose_step(refusal.line)
+    @record(sent, none)
   } else {
     @stop_matching(:text_as_commands)
+    @record(sent, refusal)
   }
 }
 
@@ -248,14 +269,13 @@ fn Reader.read_start_tls(edit self) {
 
 fn Reader.read_quit(edit self) {
   // Many clients hang up without waiting for this reply.
-  if @peek_reply() is none { @is_matching = false }
-  reply = @exchange(:command(:quit))
-
-  // If QUIT's own reply is still to come, there was one reply too many.
-  if reply is some(first)
+  if @peek_reply() is none {
+    @record(:command(:quit), none)
+  } else if @exchange(:command(:quit)) is some(first)
       and first.code != 221
       and @peek_reply() is not none
       and not @has_hung_up() {
+    // QUIT's own reply is still to come, so there was one reply too many.
     @lose_step(first.line)
   }
 
@@ -288,20 +308,26 @@ fn Reader.finish(edit self) {
 
 // A server may send 421 at any time and hang up. That answers everything that's still to come.
 fn Reader.has_hung_up(self) -> Bool {
-  @next_reply == @server.all.size - 1
-    and @server.all[@next_reply].code == 421
+  @first_reply + @session.exchanges.size >= @server.all.size - 1
+    and @server.all.last()?.code == 421
     and @server.unreadable_line is none
+}
+
+// The position of the first reply that hasn't been used up.
+fn Reader.next_reply(self) -> Size {
+  if @has_hung_up() { return @server.all.size - 1 }
+  min(@first_reply + @session.exchanges.size, @server.all.size)
 }
 
 // Records what was sent with the next reply, and returns that reply.
 fn Reader.exchange(edit self, take sent: Sent) -> Reply? {
-  var reply = @take_reply()
+  var reply = @require_reply()
   if reply is some(next) and not can_answer(sent, next) {
     @lose_step(next.line)
     reply = none
   }
 
-  @session.exchanges.push(Exchange { sent, reply })
+  @record(sent, reply)
 
   // Only DATA is ever answered with 354, so the two sides were in step up to here.
   if reply?.code == 354 {
@@ -312,19 +338,29 @@ fn Reader.exchange(edit self, take sent: Sent) -> Reply? {
   reply
 }
 
-fn Reader.peek_reply(self) -> Reply? {
-  if @is_matching { @server.all.get(@next_reply) } else { none }
+fn Reader.record(edit self, take sent: Sent, reply: Reply?) {
+  from sent, reply
+
+  proved require reply is none
+    or is_own_reply(@session.exchanges, sent, reply, @server, @first_reply)
+  proved require reply is not none or sent is :command(:quit) or not @session.problems.is_empty()
+
+  @session.exchanges.push(Exchange { sent, reply })
 }
 
-fn Reader.take_reply(edit self) -> Reply? {
+fn Reader.peek_reply(self) -> Reply? {
+  if @is_matching { @server.all.get(@next_reply()) } else { none }
+}
+
+// Returns the next reply, or reports that there's none.
+fn Reader.require_reply(edit self) -> Reply? {
   if not @is_matching { return none }
-  reply = @server.all.get(@next_reply) else {
+  reply = @server.all.get(@next_reply()) else {
     if @server.unreadable_line is some(line) { @report_server(:unreadable_reply, line) }
     @stop_matching(:no_reply)
     return none
   }
 
-  if not @has_hung_up() { @next_reply += 1 }
   reply
 }
 
@@ -346,12 +382,14 @@ fn can_answer(sent: Sent, reply: Reply) -> Bool {
 // A reply is missing or extra somewhere before this line of the server's file. Any match since the
 // last sure one could be off by one, and give a recipient somebody else's reply.
 fn Reader.lose_step(edit self, line: Size) {
-  @drop_unsure_replies()
   @report_server(:out_of_step, line)
+  @drop_unsure_replies()
   @is_matching = false
 }
 
 fn Reader.drop_unsure_replies(edit self) {
+  proved require not @session.problems.is_empty()
+
   for edit exchange in @session.exchanges[@sure_count..] { exchange.reply = none }
 }
 
@@ -374,4 +412,43 @@ fn Reader.report_client(edit self, kind: problems.Kind) {
 
 fn Reader.report_server(edit self, kind: problems.Kind, line: Size) {
   @session.problems.push(Problem { kind, side: :server, line })
+}
+
+// The rest of this file describes a session for the claims.
+
+// The server's nth reply, counting from 0. A 421 that ends its file stands for all later ones.
+pub spec fn reply_in_turn(server: replies.Replies, turn: Int) -> Reply? {
+  if 0 <= turn < server.all.size { return server.all[turn] }
+  last = server.all.last() else return none
+  if last.code == 421 and server.unreadable_line is none { last } else { none }
+}
+
+// Whether this is the reply to what was sent after the `earlier` exchanges. A message that's sent
+// in spite of a refused DATA has that refusal.
+pub spec fn is_own_reply(
+  earlier: [Exchange],
+  sent: Sent,
+  reply: Reply?,
+  server: replies.Replies,
+  first_turn: Int,
+) -> Bool {
+  turn = first_turn + earlier.size
+  is_refusal_of_data = earlier.last()?.sent is some(:command(:start_data))
+    and reply == reply_in_turn(server, turn - 1)
+    and reply is some(refusal)
+    and refusal.code >= 400
+  reply == reply_in_turn(server, turn) or (sent is :dotted_message(_, _) and is_refusal_of_data)
+}
+
+pub spec fn is_in_turn(exchanges: [Exchange], server: replies.Replies, first_turn: Int) -> Bool {
+  every at, exchange in exchanges {
+    exchange.reply is none
+      or is_own_reply(exchanges[..at], exchange.sent, exchange.reply, server, first_turn)
+  }
+}
+
+pub spec fn is_answered(exchanges: [Exchange]) -> Bool {
+  every exchange in exchanges {
+    exchange.reply is not none or exchange.sent is :command(:quit)
+  }
 }

@@ -59,7 +59,8 @@ test "files without CRs are read too" {
 }
 
 test "a blank line has a reply only if the server complained" {
-  expect pairs("NOOP||RSET", each("220|250|250", "220|250|500|250")) == "other 250, reset 250"
+  expect pairs("NOOP||RSET", "220|250|250") == "other 250, reset 250"
+  expect pairs("NOOP||RSET", "220|250|500|250") == "other 250, unrecognized 500, reset 250"
 }
 
 test "an unrecognized line counts as a command only if it was answered" {
@@ -74,6 +75,7 @@ test "a file that's cut short or damaged is reported" {
   expect pairs("DATA|hi", "220|354|250") == "start_data 354, [hi|] 250, cut_message at client 2"
   expect pairs("NOOP", "220|250|250") == "other 250, spare_reply at server 3"
   expect pairs("NOOP", "220|250|oops") == "other 250, unreadable_reply at server 3"
+  expect pairs("QUIT", "220|oops") == "quit ?, unreadable_reply at server 2"
   expect pairs("NOOP|RSET", "220|250|250-ok")
     == "other 250, reset ?, unreadable_reply at server 3, no_reply at client 2"
   expect pairs("QUIT|EHLO pc", "220|221|220|250") == "quit 221, after_quit at client 2"
