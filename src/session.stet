@@ -8,6 +8,10 @@ import ./dots
 import ./extensions { Offer }
 import ./problems { Problem }
 import ./replies { Reply }
+import ./session_spec {
+  awaits_message, end_of, follows, is_answered, is_blank, is_command_line, is_in_turn, is_line,
+  is_own_reply, is_read_from, is_read_in_order, reply_in_turn,
+}
 
 pub type Sent =
   | command(Command)
@@ -15,7 +19,8 @@ pub type Sent =
   | chunk(bytes: [u8], finishes_message: Bool)
   | end_of_file  // This is only recorded if the server had hung up by then.
 
-pub data Exchange { sent: Sent, reply: Reply? }
+// What was sent takes up the bytes `start..end` of the client's file. A chunk's include its BDAT.
+pub data Exchange { sent: Sent, reply: Reply?, start: Size, end: Size }
 
 pub data Session {
   exchanges: List<Exchange> = [],
@@ -40,6 +45,16 @@ pub fn read_session(client: [u8], server: [u8]) -> Session {
       and answers.unreadable_line is none
   }
 
+  // Each exchange is read from its own bytes, and the next one starts where it ended.
+  spec line_end_used = if client.contains("\r\n") { dots.LineEnd.crlf } else { dots.LineEnd.lf }
+  claim if succeeds { is_read_in_order(result.exchanges, client, line_end_used) }
+
+  // A go-ahead is never left without its message, and unless there's a warning, nothing is unread.
+  claim if succeeds { not awaits_message(result.exchanges) }
+  claim if succeeds and result.problems.is_empty() {
+    is_blank(client, end_of(result.exchanges), client.size)
+  }
+
   parsed = replies.parse(server)
   if parsed.unreadable_line == 1 { fail NotSmtp { side: :server } }
 
@@ -50,7 +65,12 @@ pub fn read_session(client: [u8], server: [u8]) -> Session {
   line_end: dots.LineEnd = if client.contains("\r\n") { :crlf } else { :lf }
   first_reply: Size = if has_greeting(client, parsed) { 1 } else { 0 }
   var reader = Reader { client, line_end, server: parsed, first_reply }
-  while reader.at < client.size { reader.read_command() }
+  while reader.at < client.size {
+    invariant reader.is_between_commands()
+
+    reader.read_command()
+  }
+
   reader.finish()
   take reader.session
 }
@@ -70,6 +90,11 @@ type Reader {
   session: Session = Session {},
 }
   claim is_in_turn(@session.exchanges, @server, @first_reply)
+  claim is_read_in_order(@session.exchanges, @client, @line_end)
+  claim if @unsure_refusal is some(place) {
+    place.exchange_count <= @session.exchanges.size
+      and not awaits_message(@session.exchanges[..place.exchange_count])
+  }
   claim if @session.problems.is_empty() { @is_matching and is_answered(@session.exchanges) }
 
 data Place { exchange_count: Size, started_at: Size }
@@ -85,6 +110,9 @@ pub fn has_greeting(client: [u8], server: replies.Replies) -> Bool {
 }
 
 fn Reader.read_command(edit self) {
+  proved require @is_between_commands() and @at < @client.size
+  claim @is_between_commands()
+
   line = @take_line()
   command = commands.parse(line)
 
@@ -107,17 +135,26 @@ fn Reader.read_command(edit self) {
 
 // Returns the next line, with its LF if it has one.
 fn Reader.take_line(edit self) -> [u8] {
+  claim @started_at == old @at and result == (old @client)[@started_at..@at]
+  claim if old @at < @client.size { is_line(@client, @started_at, @at) }
+
   @started_at = @at
   @take_bytes(@client[@at..].find_or_end('\n') + 1)
 }
 
 // Some servers ignore a blank line, and others answer it with a syntax error.
 fn Reader.read_blank_line(edit self) {
+  proved require @has_read(:command(:unrecognized)) and is_blank(@client, @started_at, @at)
+  claim @is_between_commands()
+
   if @peek_reply()?.code is some(500..=502) { _ = @exchange(:command(:unrecognized)) }
 }
 
 // A successful HELO withdraws the extensions, and a refused greeting changes nothing.
 fn Reader.read_hello(edit self, is_extended: Bool) {
+  proved require @has_read(:command(:hello(is_extended)))
+  claim @is_between_commands()
+
   reply = @exchange(:command(:hello(is_extended))) else return
   if not reply.is_success() { return }
   offer = if is_extended { extensions.offered_in(reply) } else { Offer {} }
@@ -125,6 +162,9 @@ fn Reader.read_hello(edit self, is_extended: Bool) {
 }
 
 fn Reader.read_data(edit self) {
+  proved require @has_read(:command(:start_data))
+  claim @is_between_commands()
+
   @check_second_try()
   reply = @exchange(:command(:start_data))
 
@@ -180,9 +220,9 @@ fn Reader.read_unwanted_message(edit self, refusal: Reply) {
   from refusal
 
   proved require refusal.is_failure()
-  proved require @session.exchanges.last() is some(last)
-    and last.sent is :command(:start_data)
-    and reply_in_turn(@server, @first_reply + @session.exchanges.size - 1) == refusal
+  proved require @is_after_data()
+  proved require reply_in_turn(@server, @first_reply + @session.exchanges.size - 1) == refusal
+  claim @is_between_commands()
 
   sent = @read_dotted_message()
 
@@ -197,6 +237,9 @@ fn Reader.read_unwanted_message(edit self, refusal: Reply) {
 }
 
 fn Reader.read_dotted_message(edit self) -> Sent {
+  proved require @is_after_data()
+  claim @has_read(result) and result is :dotted_message(_, _)
+
   @started_at = @at
   dots.Body { bytes, wire_size, is_finished } = dots.read_body(@client[@at..], @line_end)
   @at += wire_size
@@ -206,6 +249,10 @@ fn Reader.read_dotted_message(edit self) -> Sent {
 
 // A chunk follows its BDAT whatever the reply is, and the two have one reply (RFC 3030).
 fn Reader.read_chunk(edit self, chunk: Chunk) {
+  proved require follows(@session.exchanges, false, @client, @started_at)
+  proved require is_command_line(@client, @started_at, @at, :start_chunk(chunk))
+  claim @is_between_commands()
+
   bytes = @take_bytes(chunk.size)
   is_whole = bytes.size == chunk.size
   if not is_whole { @report_client(:cut_message) }
@@ -245,6 +292,9 @@ fn Reader.check_chunk_was_skipped(edit self, refusal: Reply) {
 // The line after each challenge is a credential, and isn't kept. "MAIL FROM:" isn't base64, though,
 // so a challenge that's there twice doesn't hide the start of a transaction.
 fn Reader.read_sign_in(edit self) {
+  proved require @has_read(:command(:sign_in))
+  claim @is_between_commands()
+
   @is_signing_in = true
   var reply = @exchange(:command(:sign_in))
   while @at < @client.size {
@@ -263,11 +313,17 @@ fn Reader.read_sign_in(edit self) {
 
 // Commands can still follow, if the session was saved after it was decrypted.
 fn Reader.read_start_tls(edit self) {
+  proved require @has_read(:command(:start_tls))
+  claim @is_between_commands()
+
   if @exchange(:command(:start_tls)) is some(reply) and reply.is_failure() { return }
   if not commands.starts_with_command(@client[@at..]) { @stop(:encrypted) }
 }
 
 fn Reader.read_quit(edit self) {
+  proved require @has_read(:command(:quit))
+  claim @is_between_commands()
+
   // Many clients hang up without waiting for this reply.
   if @peek_reply() is none {
     @record(:command(:quit), none)
@@ -285,10 +341,19 @@ fn Reader.read_quit(edit self) {
 
 // Only a reply shows that the server took such a line for a command.
 fn Reader.read_unrecognized(edit self) {
+  proved require @has_read(:command(:unrecognized))
+  claim @is_between_commands()
+
   if @exchange(:command(:unrecognized)) is none { @stop(:not_a_command) }
 }
 
 fn Reader.finish(edit self) {
+  proved require @is_between_commands() and @at == @client.size
+  claim @is_between_commands() and @at == @client.size
+  claim if @session.problems.is_empty() {
+    @first_reply + @session.exchanges.size >= @server.all.size and @server.unreadable_line is none
+  }
+
   // If that refusal belonged to another command, what was read after it may be a message's text.
   if @unsure_refusal is some(place) and @session.problems.any(it => it.kind.is_contradiction()) {
     @session.exchanges.truncate(place.exchange_count)
@@ -298,6 +363,7 @@ fn Reader.finish(edit self) {
 
   if not @is_matching { return }
   if @has_hung_up() {
+    @started_at = @at
     _ = @exchange(:end_of_file)
   } else if @peek_reply() is some(reply) {
     @report_server(:spare_reply, reply.line)
@@ -321,6 +387,8 @@ fn Reader.next_reply(self) -> Size {
 
 // Records what was sent with the next reply, and returns that reply.
 fn Reader.exchange(edit self, take sent: Sent) -> Reply? {
+  proved require @has_read(sent)
+
   var reply = @require_reply()
   if reply is some(next) and not can_answer(sent, next) {
     @lose_step(next.line)
@@ -344,8 +412,9 @@ fn Reader.record(edit self, take sent: Sent, reply: Reply?) {
   proved require reply is none
     or is_own_reply(@session.exchanges, sent, reply, @server, @first_reply)
   proved require reply is not none or sent is :command(:quit) or not @session.problems.is_empty()
+  proved require @has_read(sent)
 
-  @session.exchanges.push(Exchange { sent, reply })
+  @session.exchanges.push(Exchange { sent, reply, start: @started_at, end: @at })
 }
 
 fn Reader.peek_reply(self) -> Reply? {
@@ -414,41 +483,19 @@ fn Reader.report_server(edit self, kind: problems.Kind, line: Size) {
   @session.problems.push(Problem { kind, side: :server, line })
 }
 
-// The rest of this file describes a session for the claims.
+// These say where the reader stands, for the claims on its methods.
 
-// The server's nth reply, counting from 0. A 421 that ends its file stands for all later ones.
-pub spec fn reply_in_turn(server: replies.Replies, turn: Int) -> Reply? {
-  if 0 <= turn < server.all.size { return server.all[turn] }
-  last = server.all.last() else return none
-  if last.code == 421 and server.unreadable_line is none { last } else { none }
+spec fn Reader.has_read(self, sent: Sent) -> Bool {
+  follows(@session.exchanges, sent is :dotted_message(_, _), @client, @started_at)
+    and is_read_from(sent, @client, @started_at, @at, @line_end)
 }
 
-// Whether this is the reply to what was sent after the `earlier` exchanges. A message that's sent
-// in spite of a refused DATA has that refusal.
-pub spec fn is_own_reply(
-  earlier: [Exchange],
-  sent: Sent,
-  reply: Reply?,
-  server: replies.Replies,
-  first_turn: Int,
-) -> Bool {
-  turn = first_turn + earlier.size
-  is_refusal_of_data = earlier.last()?.sent is some(:command(:start_data))
-    and reply == reply_in_turn(server, turn - 1)
-    and reply is some(refusal)
-    and refusal.code >= 400
-  reply == reply_in_turn(server, turn) or (sent is :dotted_message(_, _) and is_refusal_of_data)
+spec fn Reader.is_after_data(self) -> Bool {
+  follows(@session.exchanges, true, @client, @at) and @at <= @client.size
 }
 
-pub spec fn is_in_turn(exchanges: [Exchange], server: replies.Replies, first_turn: Int) -> Bool {
-  every at, exchange in exchanges {
-    exchange.reply is none
-      or is_own_reply(exchanges[..at], exchange.sent, exchange.reply, server, first_turn)
-  }
-}
-
-pub spec fn is_answered(exchanges: [Exchange]) -> Bool {
-  every exchange in exchanges {
-    exchange.reply is not none or exchange.sent is :command(:quit)
-  }
+spec fn Reader.is_between_commands(self) -> Bool {
+  has_stopped = @at == @client.size and not @is_matching
+  not awaits_message(@session.exchanges)
+    and (has_stopped or is_blank(@client, end_of(@session.exchanges), @at))
 }
