@@ -2,6 +2,10 @@
 // only collects the evidence, which outcomes.stet then judges.
 import ./replies { Failure, Reply }
 import ./session { Exchange }
+import ./transactions_spec {
+  can_continue, end_of, has_reason_to_end, is_ending, is_grouped, is_made_of, is_notice_at,
+  is_outside_mail, recipients_named, recipients_of,
+}
 
 // A MAIL or RCPT command.
 pub data Request { address: Text, reply: Reply? }
@@ -35,6 +39,9 @@ pub data Transaction {
   message: Message? = none,
   refused_data: RefusedData? = none,
   ending: Ending = :not_seen,
+  // It's made of the session's exchanges `start..end`.
+  start: Size = 0,
+  end: Size = 0,
 }
 
 // Whether nothing was seen to end it: no last piece of a message, no fresh start and no 421.
@@ -44,50 +51,97 @@ pub fn group(exchanges: [Exchange]) -> List<Transaction> {
   // Each RCPT is in one transaction, in the order that they were sent, and keeps its own reply.
   claim recipients_of(result) == recipients_named(exchanges)
 
-  var grouper = Grouper {}
-  for at, exchange in exchanges {
+  // Each transaction holds just what its own exchanges say, and ends neither early nor late.
+  claim is_grouped(result, exchanges)
+  claim is_outside_mail(exchanges, end_of(result), exchanges.size)
+
+  var grouper = Grouper { exchanges }
+  for at in 0..exchanges.size {
+    invariant grouper.open.end == at and grouper.is_going_on()
     invariant grouper.recipients() == recipients_named(exchanges[..at])
 
-    grouper.add(exchange)
+    grouper.add_next()
   }
 
   grouper.close(:not_seen)
   take grouper.closed
 }
 
-type Grouper { closed: List<Transaction> = [], open: Transaction = Transaction {} }
+type Grouper {
+  exchanges: [Exchange],
+  closed: List<Transaction> = [],
+  open: Transaction = Transaction {},
+}
+  claim is_grouped(@closed, @exchanges)
+  claim is_outside_mail(@exchanges, end_of(@closed), @open.start)
+  claim is_made_of(@open, @exchanges)
 
-fn Grouper.add(edit self, exchange: Exchange) {
+fn Grouper.add_next(edit self) {
+  proved require @open.end < @exchanges.size and @is_going_on()
+  claim @open.end == old @open.end + 1 and @is_going_on()
+  claim @recipients() == (old self).recipients() + recipients_named([@exchanges[old @open.end]])
+
+  exchange = @exchanges[@open.end]
+  if @open.ending_before(exchange) is some(ending) { @close(ending) }
+  @open.add_next(@exchanges)
+  if ending_after(exchange) is some(ending) { @close(ending) }
+}
+
+// Returns none unless this exchange begins the next transaction.
+fn Transaction.ending_before(self, exchange: Exchange) -> Ending? {
   from exchange
 
-  claim @recipients() == (old self).recipients() + recipients_named([exchange])
-
-  reply = exchange.reply
   match exchange.sent {
-    :command(:mail(address)) => @add_sender(Request { address, reply })
-    :command(:recipient(address)) => @open.recipients.push(Request { address, reply })
-    :command(:start_data) => if failure_in(reply) is some(refusal) {
-      // The transaction stays open, since the client may try DATA again.
-      @open.refused_data = RefusedData { reply: refusal, recipient_count: @open.recipients.size }
+    :command(:mail(_)) => {
+      if refusal_in(exchange.reply) is some(refusal) and @survives_mail(refusal) { return none }
+      if exchange.reply is none { :not_seen } else { ending_for(exchange.reply) }
     }
-    :command(:hello(_) | :start_tls | :reset) => if refusal_in(reply) is none {
-      @close(ending_for(reply))
-    }
-    :command(:quit) | :end_of_file => @close(ending_for(reply))
-    :command(:start_chunk(_) | :sign_in | :other | :unrecognized) => {}
-    :chunk(bytes, finishes_message) => @add_piece(bytes, finishes_message, reply)
-    :dotted_message(bytes, is_finished) => {
-      // DATA can't continue a message that was begun in chunks.
-      if @open.message is not none { @close(:not_seen) }
-      @add_piece(bytes, is_finished, reply)
-    }
+
+    // DATA can't continue a message that was begun in chunks.
+    :dotted_message(_, _) if @message is not none => :not_seen
+    else => none
   }
 }
 
-fn Grouper.add_sender(edit self, take sender: Request) {
-  if refusal_in(sender.reply) is some(refusal) and @open.survives_mail(refusal) { return }
-  @close(if sender.reply is none { :not_seen } else { ending_for(sender.reply) })
-  @open.sender = sender
+// Returns none unless this exchange is the last of its transaction. A refused DATA isn't, since the
+// client may try again.
+fn ending_after(exchange: Exchange) -> Ending? {
+  reply = exchange.reply
+  match exchange.sent {
+    :command(:hello(_) | :start_tls | :reset) => if refusal_in(reply) is none {
+      ending_for(reply)
+    } else {
+      none
+    }
+    :command(:quit) | :end_of_file => ending_for(reply)
+    :chunk(_, is_final) | :dotted_message(_, is_final) => if is_final { :not_seen } else { none }
+    :command(:mail(_) | :recipient(_) | :start_data | :start_chunk(_)) => none
+    :command(:sign_in | :other | :unrecognized) => none
+  }
+}
+
+fn Transaction.add_next(edit self, exchanges: [Exchange]) {
+  from exchanges
+
+  proved require is_made_of(self, exchanges) and @end < exchanges.size
+  proved require can_continue(exchanges[@start..@end], exchanges[@end])
+  claim is_made_of(self, exchanges) and @start == old @start and @end == old @end + 1
+  claim @recipients == old @recipients + recipients_named([exchanges[old @end]])
+
+  exchange = exchanges[@end]
+  reply = exchange.reply
+  match exchange.sent {
+    :command(:mail(address)) => if @start == @end { @sender = Request { address, reply } }
+    :command(:recipient(address)) => @recipients.push(Request { address, reply })
+    :command(:start_data) => if failure_in(reply) is some(refusal) {
+      @refused_data = RefusedData { reply: refusal, recipient_count: @recipients.size }
+    }
+    :chunk(bytes, finishes_message) => @add_piece(bytes, finishes_message, reply)
+    :dotted_message(bytes, is_finished) => @add_piece(bytes, is_finished, reply)
+    :command(_) | :end_of_file => {}
+  }
+
+  @end += 1
 }
 
 // A server that refuses a MAIL in the middle of a transaction carries on with that transaction.
@@ -97,21 +151,24 @@ fn Transaction.survives_mail(self, refusal: Reply) -> Bool {
   reply.is_success() and (refusal.code == 503 or (@refused_data is none and @message is none))
 }
 
-fn Grouper.add_piece(edit self, bytes: [u8], is_final: Bool, reply: Reply?) {
+fn Transaction.add_piece(edit self, bytes: [u8], is_final: Bool, reply: Reply?) {
   from reply
 
-  var message = @open.message.take() else Message {}
+  var message = @message.take() else Message {}
   message.add(bytes, is_final, reply)
-  @open.message = message
-  if is_final { @close(:not_seen) }
+  @message = message
 }
 
 fn Grouper.close(edit self, ending: Ending) {
   from ending
 
+  proved require has_reason_to_end(@open, @exchanges)
+  proved require if ending is :hung_up(notice) { is_notice_at(notice, @exchanges, @open.end) }
   claim @recipients() == (old self).recipients() and @open.recipients.is_empty()
+  claim @open.start == old @open.end and @open.end == old @open.end
 
-  var transaction = replace(edit @open, Transaction {})
+  end = @open.end
+  var transaction = replace(edit @open, Transaction { start: end, end })
   if transaction.is_empty() { return }
   transaction.ending = ending
   @closed.push(transaction)
@@ -137,13 +194,8 @@ fn ending_for(reply: Reply?) -> Ending {
   if reply is some(notice) and notice.code == 421 { :hung_up(notice) } else { :abandoned }
 }
 
-pub spec fn recipients_named(exchanges: [Exchange]) -> [Request] {
-  exchanges.flat_map(exchange => match exchange.sent {
-    :command(:recipient(address)) => [Request { address, reply: exchange.reply }]
-    else => []
-  })
-}
-
-pub spec fn recipients_of(all: [Transaction]) -> [Request] { all.flat_map(it => it.recipients) }
-
 spec fn Grouper.recipients(self) -> [Request] { recipients_of(@closed) + @open.recipients }
+
+spec fn Grouper.is_going_on(self) -> Bool {
+  @open.start == @open.end or not is_ending(@exchanges[@open.end - 1])
+}
