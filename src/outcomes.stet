@@ -25,6 +25,9 @@ pub fn judge(transaction: Transaction) -> List<Verdict> {
       and (verdict.outcome == :refused) == has_class(verdict.reply, 5)
   }
 
+  // The reply that's shown is from the stage that's shown, and no other recipient's.
+  claim every at, verdict in result { is_backed(verdict, transaction, at) }
+
   // A message's fate is the same for everyone, and it may have many chunks to go through.
   fate = fate_of(transaction.message)
   var verdicts = List<Verdict>()
@@ -38,7 +41,8 @@ type Fate = taken(Reply) | failed(Failure) | unanswered | unfinished
 // already on their way with a mere "bad sequence".
 fn fate_of(sent: Message?) -> Fate {
   claim (result is :taken(_)) == was_taken(sent)
-  claim if result is :taken(reply) { has_class(reply, 2) }
+  claim if result is :taken(reply) { has_class(reply, 2) and is_last_reply(reply, sent) }
+  claim if result is :failed(reply) { is_first_failure(reply, sent) }
 
   message = sent else return :unfinished
   for answer in message.replies {
@@ -112,4 +116,31 @@ pub spec fn was_taken(sent: Message?) -> Bool {
     and message.is_finished
     and message.replies.size > 0
     and every reply in message.replies { has_class(reply, 2) }
+}
+
+pub spec fn is_last_reply(reply: Reply, sent: Message?) -> Bool {
+  sent is some(message) and message.replies.last() is some(last) and last == reply
+}
+
+pub spec fn is_first_failure(reply: Reply, sent: Message?) -> Bool {
+  sent is some(message) and any at, answer in message.replies {
+    answer == reply and every earlier in message.replies[..at] { has_class(earlier, 2) }
+  }
+}
+
+// Whether this is a fitting stage and reply for the transaction's recipient `at`.
+pub spec fn is_backed(verdict: Verdict, transaction: Transaction, at: Int) -> Bool {
+  recipient = transaction.recipients.get(at) else return false
+  if (verdict.stage == :message) != has_class(recipient.reply, 2) { return false }
+  reply = verdict.reply else return verdict.outcome is :abandoned | :unknown
+  match verdict.stage {
+    :sender => transaction.sender?.reply == reply
+    :address => recipient.reply == reply
+    :message if verdict.outcome == :accepted => is_last_reply(reply, transaction.message)
+    :message => is_first_failure(reply, transaction.message)
+      or (transaction.refused_data is some(refused)
+        and refused.reply == reply
+        and at < refused.recipient_count)
+      or (transaction.ending is :hung_up(notice) and notice == reply)
+  }
 }
