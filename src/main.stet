@@ -12,6 +12,16 @@ import ./session
 import ./transactions { Transaction }
 import ./warnings
 
+// No file is replaced, renamed or removed. The only way to write one fails if its name is taken.
+claim never uses files except [
+  io.reader,
+  io.Reader.read_all,
+  io.Folder.open_or_create,
+  io.Folder.lock,
+  io.Folder.list_names,
+  io.Folder.save_new,
+]
+
 // Saves the messages from an SMTP session, and lists what became of each recipient.
 data Options {
   client: cli.File,  // all that the client sent
@@ -39,6 +49,12 @@ fn read_side(file: cli.File) -> List<u8> {
 const owner_only = 0o600
 
 fn save_messages(path: Path, all: [Transaction]) {
+  claim before io.Folder.save_new(_, _, bytes, mode, _) {
+    mode == 0o600 and any transaction in all {
+      transaction.message is some(message) and message.bytes == bytes
+    }
+  }
+
   folder = io.Folder.open_or_create(path)
 
   // Files from another session would pass for this one's.

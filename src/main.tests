@@ -132,3 +132,13 @@ test "the example prints what the README shows" with scenarios {
     },
   )
 }
+
+test "an empty server's file leaves everyone unknown, and the message is still saved"
+    with scenarios {
+  with_session(one_message, its_replies, () => {
+    write_file("s", "")
+    result = run_command("c s out")
+    expect result.exit_code == 1 and result.stdout.contains("0 of 1 recipient, 1 unknown.")
+    expect read_file("out/message-001.eml") == "hi\r\n"
+  })
+}

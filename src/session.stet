@@ -55,6 +55,8 @@ pub fn read_session(client: [u8], server: [u8]) -> Session {
     is_blank(client, end_of(result.exchanges), client.size)
   }
 
+  claim terminates
+
   parsed = replies.parse(server)
   if parsed.unreadable_line == 1 { fail NotSmtp { side: :server } }
 
@@ -67,6 +69,7 @@ pub fn read_session(client: [u8], server: [u8]) -> Session {
   var reader = Reader { client, line_end, server: parsed, first_reply }
   while reader.at < client.size {
     invariant reader.is_between_commands()
+    decreases client.size - reader.at
 
     reader.read_command()
   }
@@ -89,6 +92,8 @@ type Reader {
   is_signing_in: Bool = false,  // True from an AUTH until the next MAIL or RCPT.
   session: Session = Session {},
 }
+  claim @at <= @client.size
+  claim every method { @at >= old @at }
   claim is_in_turn(@session.exchanges, @server, @first_reply)
   claim is_read_in_order(@session.exchanges, @client, @line_end)
   claim if @unsure_refusal is some(place) {
@@ -111,7 +116,7 @@ pub fn has_greeting(client: [u8], server: replies.Replies) -> Bool {
 
 fn Reader.read_command(edit self) {
   proved require @is_between_commands() and @at < @client.size
-  claim @is_between_commands()
+  claim @is_between_commands() and @at > old @at
 
   line = @take_line()
   command = commands.parse(line)

@@ -29,6 +29,12 @@ expect_text listing '-rw-------'
 # The folder that holds the input isn't empty.
 expect_exit 3 "$PROGRAM" client server .
 
+# A table that can't be written isn't a success.
+if [ -w /dev/full ]; then
+  expect_exit 3 sh -c '"$PROGRAM" client server lost > /dev/full'
+  expect_text err 'the table is incomplete'
+fi
+
 expect_exit 2 "$PROGRAM" missing server other
 expect_text err 'no such file or folder'
 test ! -e other
