@@ -40,15 +40,10 @@ pub proof fn nobody_is_accepted_in_error(
     was_accepted(verdict, exchanges, named_at, transaction.end - 1)
   }
 
-  prove is_made_of(transaction, exchanges)
-
   run = exchanges[transaction.start..transaction.end]
   at = outcomes.judge(transaction).find(verdict) else return
   offset = position_of_recipient(run, at)
   pieces_have_their_replies(run)
-  prove every i in transaction.start..transaction.end - 1 {
-    transactions_spec.can_continue(run[..i + 1 - transaction.start], exchanges[i + 1])
-  }
 
   prove was_accepted(verdict, exchanges, transaction.start + offset, transaction.end - 1)
 }

@@ -93,6 +93,8 @@ pub proof fn reads_back(message: [u8], rest: [u8], wire: [u8], line_end: LineEnd
 
   sent = stuffed(message, line_end)
   stuffing_is_undone(message, line_end)
+
+  // The client's own lone dot is one, and doubling has left no other before it.
   prove is_lone_dot(wire, sent.size, line_end)
   prove every at in 0..sent.size { not is_lone_dot(wire, at, line_end) }
 }

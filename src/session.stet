@@ -68,6 +68,7 @@ pub fn read_session(client: [u8], server: [u8]) -> Session {
   first_reply: Size = if has_greeting(client, parsed) { 1 } else { 0 }
   var reader = Reader { client, line_end, server: parsed, first_reply }
   while reader.at < client.size {
+    // A message is read along with its command, so each turn starts outside of one.
     invariant reader.is_between_commands()
     decreases client.size - reader.at
 
