@@ -89,8 +89,9 @@ type Reader {
   sure_count: Size = 0,  // How many exchanges are known to have the right reply.
   // The first refused DATA since then, if commands seemed to follow.
   unsure_refusal: Place? = none,
-  is_matching: Bool = true,     // False once no more replies can be matched.
-  is_signing_in: Bool = false,  // True from an AUTH until the next MAIL or RCPT.
+  is_matching: Bool = true,          // False once no more replies can be matched.
+  is_signing_in: Bool = false,       // True from an AUTH until the next MAIL or RCPT.
+  reported: Position = Position {},  // Where the last warning about the client's file was.
   session: Session = Session {},
 }
   claim @at <= @client.size
@@ -103,6 +104,7 @@ type Reader {
   }
   claim if @session.problems.is_empty() { @is_matching and is_answered(@session.exchanges) }
 
+data Position { at: Size = 0, line: Size = 1 }
 data Place { exchange_count: Size, started_at: Size }
 
 // The greeting answers no command. A capture that started late has none, so a failure is only taken
@@ -481,7 +483,10 @@ fn Reader.stop(edit self, kind: problems.Kind) {
 }
 
 fn Reader.report_client(edit self, kind: problems.Kind) {
-  line = 1 + @client[..@started_at].count(byte => byte == '\n')
+  // There may be a warning for every transaction, so the count goes on from the last one.
+  if @started_at < @reported.at { @reported = Position {} }
+  line = @reported.line + @client[@reported.at..@started_at].count(byte => byte == '\n')
+  @reported = Position { at: @started_at, line }
   @session.problems.push(Problem { kind, side: :client, line })
 }
 

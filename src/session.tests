@@ -226,6 +226,12 @@ test "a second DATA that may be the message's first line is reported" {
   expect pairs("DATA|DATA|QUIT", "220|451|451|221") == "start_data 451, start_data 451, quit 221"
 }
 
+test "each of several warnings has its own line" {
+  twice = "DATA|DATA|hi|.|DATA|DATA|hi|."
+  expect pairs(twice, "451|354|250|451|354|250")
+    .ends_with("unclear_retry at client 2, unclear_retry at client 6")
+}
+
 test "damage that leaves an ordinary session can't be seen" {
   // These are also the files of a second try at DATA, if a's refusal was lost. See NOTES.md.
   expect pairs("RCPT TO:<a>|RCPT TO:<b>|DATA|DATA|hi|.", "220|250|451|354|250")

@@ -38,3 +38,11 @@ awk 'BEGIN { for (i = 0; i < 100000; i++) printf "MAIL FROM:<x>\r\nRCPT TO:<a>\r
 awk 'BEGIN { for (i = 0; i < 100000; i++) printf "250\r\n250\r\n451\r\n250\r\n" }' > server
 "$PROGRAM" client server many > table
 test "$(grep -c '1 deferred' table)" = 100000
+
+# 600,000 warnings, each of which needs its line. The folder isn't empty, so that the run ends with
+# code 3 once the session is read, and doesn't save that many files.
+awk 'BEGIN { for (i = 0; i < 600000; i++) printf "RCPT TO:<a>\r\nDATA\r\nDATA\r\nhi\r\n.\r\n" }' > client
+awk 'BEGIN { for (i = 0; i < 600000; i++) printf "250\r\n451\r\n354\r\n250\r\n" }' > server
+code=0
+timeout 60 "$PROGRAM" client server . 2> errors || code=$?
+test "$code" = 3
