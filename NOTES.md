@@ -12,6 +12,8 @@
   recipient would look accepted. So the replies since the previous 354 aren't used, and a warning
   names the line, which is left out of the message. The price is that a client which really did try
   again at once gets `unknown` too.
+- **Is a session without QUIT cut short?** Only if the files end in the middle of a transaction.
+  Between two transactions they count as whole, since many clients hang up without QUIT.
 
 ## Rules that must always hold
 1. Nobody is shown as accepted unless the server accepted both their address and the finished
@@ -40,8 +42,6 @@ Reading
 - Only CR LF, a dot and CR LF end a message. LF does instead if the client's file has no CR LF at all.
 - The client's file has to start with a command. The server's greeting and its reply to QUIT may be
   missing.
-- Files that end together in the middle of a transaction are cut short. Between two transactions
-  they count as whole, since many clients hang up without QUIT.
 - A pair of files holds one session, so nothing after QUIT is read.
 - Reading stops at STARTTLS, unless it was refused or readable commands follow.
 - Reading stops at an unknown command, unless the server refused it. LMTP and BURL aren't supported.
