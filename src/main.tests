@@ -142,3 +142,20 @@ test "an empty server's file leaves everyone unknown, and the message is still s
     expect read_file("out/message-001.eml") == "hi\r\n"
   })
 }
+
+test "a reply that's cut short is reported, since its text may be half a queue ID" with scenarios {
+  with_session(one_message, its_replies, () => {
+    write_file("s", wire("220|250|250|354") + "250 Queued as 4F")
+    result = run_command("c s out")
+    expect result.exit_code == 1 and result.stdout.contains("Accepted for 1 of 1 recipient.")
+    expect result.stderr == "smtp-unpack: s:5: the file ends in the middle of this reply\n"
+  })
+}
+
+test "the message is still saved if the greeting is cut short or damaged" with scenarios {
+  with_session(one_message, each("220-mx", "220-mx|521 go away"), () => {
+    result = run_command("c s out")
+    expect result.exit_code == 1 and result.stdout.contains("0 of 1 recipient, 1 unknown.")
+    expect read_file("out/message-001.eml") == "hi\r\n"
+  })
+}
