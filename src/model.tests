@@ -151,7 +151,7 @@ fn Play.say(edit self, line: Str, code: Int, then: [u8] = []) -> Said {
 // After a 421 the client goes on with all that it doesn't need a go-ahead for.
 fn play(script: Script, hang_up_at: Int? = none) -> Play {
   var played = Play { eol: if script.has_lf_alone { "\n" } else { "\r\n" }, hang_up_at }
-  _ = played.reply(220, [])
+  _ = played.reply(220, ["ready"])
   _ = played.say("EHLO pc", 250)
   for at, plan in script.plans {
     played.is_multiline = plan.is_multiline
@@ -371,11 +371,9 @@ test "a client's file that's cut short says nothing false" (script: Script) {
 test "a server's file that's cut short says nothing false" (script: Script) {
   played = play(script)
   server = played.server()
-  start = played.replies[0].size
-  expect_nothing_false(
-    unpack(played.client, server[..start + Sim.below(server.size - start)]),
-    played,
-  )
+  found = unpack(played.client, server[..3 + Sim.below(server.size - 3)])
+  expect_nothing_false(found, played)
+  if found.warnings == [] { expect found == played.truth() }
 }
 
 test "files that end together are reported if that's in a transaction" (script: Script) {

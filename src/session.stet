@@ -45,6 +45,11 @@ pub fn read_session(client: [u8], server: [u8]) -> Session {
       and answers.unreadable_line is none
   }
 
+  // Nor has any reply lost the end of its text, except for a goodbye.
+  claim if succeeds and result.problems.is_empty() and answers.all.last() is some(last) {
+    last.wire.last() == '\n' or last.code == 221
+  }
+
   // Each exchange is read from its own bytes, and the next one starts where it ended.
   spec line_end_used = if client.contains("\r\n") { dots.LineEnd.crlf } else { dots.LineEnd.lf }
   claim if succeeds { is_read_in_order(result.exchanges, client, line_end_used) }
