@@ -42,6 +42,7 @@ Reading
 - Only CR LF, a dot and CR LF end a message. LF does instead if the client's file has no CR LF at all.
 - The client's file has to start with a command. The server's greeting and its reply to QUIT may be
   missing.
+- A last reply that lacks its line end is used, with a warning unless it's a 221.
 - A pair of files holds one session, so nothing after QUIT is read.
 - Reading stops at STARTTLS, unless it was refused or readable commands follow.
 - Reading stops at an unknown command, unless the server refused it. LMTP and BURL aren't supported.

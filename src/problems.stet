@@ -3,6 +3,7 @@
 pub type Kind =
   | cut_command
   | cut_message
+  | cut_reply
   | cut_transaction
   | encrypted
   | no_reply
@@ -21,6 +22,7 @@ pub type Kind =
 pub table Kind.message(self) -> Str {
   :cut_command      => "the file ends in the middle of a command"
   :cut_message      => "the file ends in the middle of this message"
+  :cut_reply        => "the file ends in the middle of this reply"
   :cut_transaction  => "both files end here, in the middle of a transaction"
   :encrypted        => "the session goes on under TLS from here, which can't be read"
   :no_reply         => "there's no reply to this, or to anything after it"
@@ -39,7 +41,7 @@ pub table Kind.message(self) -> Str {
 // Whether the files contradict what was made of them, and don't merely end too soon.
 pub table Kind.is_contradiction(self) -> Bool {
   :cut_command or :cut_message or :encrypted or :unclear_data => false
-  :cut_transaction or :unclear_retry                          => false
+  :cut_reply or :cut_transaction or :unclear_retry            => false
   :no_reply or :unreadable_reply or :spare_reply              => false
   :not_a_command or :bad_chunk or :wrong_count                => true
   :text_as_commands or :after_quit or :out_of_step            => true

@@ -42,6 +42,9 @@ fn parse_line(line: [u8]) -> ReplyLine? {
   }
 }
 
+// Whether the first line is part of a reply, even if that reply isn't whole.
+pub fn starts_with_code(wire: [u8]) -> Bool { parse_line(wire.cut('\n').0) is not none }
+
 // Returns the reply at the start of `wire`, or none if it's damaged or lacks its last line.
 fn first_reply(wire: [u8], line: Size) -> Reply? {
   claim if result is some(reply) { reply.wire.is_prefix_of(wire) and is_one_reply(reply) }

@@ -63,7 +63,9 @@ pub fn read_session(client: [u8], server: [u8]) -> Session {
   claim terminates
 
   parsed = replies.parse(server)
-  if parsed.unreadable_line == 1 { fail NotSmtp { side: :server } }
+  if parsed.unreadable_line == 1 and not replies.starts_with_code(server) {
+    fail NotSmtp { side: :server }
+  }
 
   // A file that starts in the middle of a message mustn't be read as commands.
   if not commands.starts_with_command(client) { fail NotSmtp { side: :client } }
@@ -81,6 +83,7 @@ pub fn read_session(client: [u8], server: [u8]) -> Session {
   }
 
   reader.finish()
+  reader.check_last_reply()
   take reader.session
 }
 
@@ -383,6 +386,12 @@ fn Reader.finish(edit self) {
   } else if @server.unreadable_line is some(line) {
     @report_server(:unreadable_reply, line)
   }
+}
+
+// A reply that lacks its line end still has its code, but its text may be half a queue ID.
+fn Reader.check_last_reply(edit self) {
+  last = @server.all.last() else return
+  if last.wire.last() != '\n' and last.code != 221 { @report_server(:cut_reply, last.line) }
 }
 
 // A server may send 421 at any time and hang up. That answers everything that's still to come.

@@ -239,6 +239,6 @@ test "damage that leaves an ordinary session can't be seen" {
 }
 
 test "half a command isn't taken for a message's text" {
-  expect pairs_in("BDAT 3\r\n1\r\nBDA", "250") == "(1|) 250, cut_command at client 3"
-  expect pairs_in("DATA\r\nRSE", "554") == "start_data 554, cut_command at client 2"
+  expect pairs_in("BDAT 3\r\n1\r\nBDA", wire("250")) == "(1|) 250, cut_command at client 3"
+  expect pairs_in("DATA\r\nRSE", wire("554")) == "start_data 554, cut_command at client 2"
 }
