@@ -242,3 +242,7 @@ test "half a command isn't taken for a message's text" {
   expect pairs_in("BDAT 3\r\n1\r\nBDA", wire("250")) == "(1|) 250, cut_command at client 3"
   expect pairs_in("DATA\r\nRSE", wire("554")) == "start_data 554, cut_command at client 2"
 }
+
+test "no extensions are learned from a reply that was dropped" {
+  expect offers("EHLO pc|MAIL FROM:<me>|DATA|.", "220|250-sender|250 is fine|354|250") == []
+}
