@@ -109,6 +109,7 @@ type Play {
   eol: Text,
   client: List<u8> = [],
   replies: List<Text> = [],
+  offers: List<Text> = [],
   rows: List<Row> = [],
   saved: List<Saved> = [],
   pauses: List<Pause> = [],
@@ -144,8 +145,17 @@ fn Play.reply(edit self, planned: Int, more_lines: [Str]) -> Said {
 // Sends a line and any bytes that go with it, and returns the server's reply.
 fn Play.say(edit self, line: Str, code: Int, then: [u8] = []) -> Said {
   @client.extend(concat([line, @eol, then]))
-  if line.starts_with("EHLO") { return @reply(code, ["PIPELINING", "CHUNKING"]) }
+  if line.starts_with("EHLO") {
+    said = @reply(code, ["PIPELINING", "CHUNKING"])
+    if said.is_success() { @offer("PIPELINING CHUNKING") }
+    return said
+  }
+
   if @is_multiline { @reply(code, ["250 b", "c"]) } else { @reply(code, []) }
+}
+
+fn Play.offer(edit self, keywords: Str) {
+  if @offers.last() != keywords { @offers.push(keywords) }
 }
 
 // After a 421 the client goes on with all that it doesn't need a go-ahead for.
@@ -267,9 +277,14 @@ fn Play.send_chunks(
   (failed else to_last).settles("message")
 }
 
-data Found { rows: List<Row> = [], saved: List<Saved> = [], warnings: List<problems.Kind> = [] }
+data Found {
+  offers: List<Text> = [],
+  rows: List<Row> = [],
+  saved: List<Saved> = [],
+  warnings: List<problems.Kind> = [],
+}
 
-fn Play.truth(self) -> Found { Found { rows: @rows, saved: @saved } }
+fn Play.truth(self) -> Found { Found { offers: @offers, rows: @rows, saved: @saved } }
 
 fn fate_in(verdict: outcomes.Verdict) -> Fate {
   reply = verdict.reply.map(it => Text("{it.code} {it.texts().join(" ")}".trim())) else "-"
@@ -279,7 +294,11 @@ fn fate_in(verdict: outcomes.Verdict) -> Fate {
 fn unpack(client: [u8], server: [u8]) -> Found {
   parsed = session.read_session(client, server)
   all = transactions.group(parsed.exchanges)
-  var found = Found { warnings: warnings.about(client, parsed, all).map(it => it.kind) }
+  var found = Found {
+    offers: parsed.offers.map(offer => offer.entries.join(" ")),
+    warnings: warnings.about(client, parsed, all).map(it => it.kind),
+  }
+
   for at, transaction in all {
     number = at + 1
     sender = transaction.sender?.address else ""
@@ -299,6 +318,10 @@ fn unpack(client: [u8], server: [u8]) -> Found {
 // The reply at the end of a file may have lost some of its text.
 fn expect_nothing_false(found: Found, played: Play) {
   expect_true_messages(found, played)
+  expect found.offers.all(offer => played.offers.any(real => {
+    offer == real or (found.warnings.has(:cut_reply) and real.starts_with(offer))
+  }))
+
   expect found.rows.size <= played.rows.size
   for at, row in found.rows {
     real = played.rows[at]
