@@ -89,7 +89,7 @@ fn run(options: Options) -> u8 {
 
   all = transactions.group(found.exchanges)
   save_messages(options.folder.path(), all) catch e { fail Failure.write_failed(e.unquoted()) }
-  print_report(found.offers, all) catch e {
+  print_report(found.offers(), all) catch e {
     fail Failure.write_failed("the table is incomplete: {e.text()}")
   }
 

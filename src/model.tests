@@ -295,7 +295,7 @@ fn unpack(client: [u8], server: [u8]) -> Found {
   parsed = session.read_session(client, server)
   all = transactions.group(parsed.exchanges)
   var found = Found {
-    offers: parsed.offers.map(offer => offer.entries.join(" ")),
+    offers: parsed.offers().map(offer => offer.entries.join(" ")),
     warnings: warnings.about(client, parsed, all).map(it => it.kind),
   }
 

@@ -22,10 +22,24 @@ pub type Sent =
 // What was sent takes up the bytes `start..end` of the client's file. A chunk's include its BDAT.
 pub data Exchange { sent: Sent, reply: Reply?, start: Size, end: Size }
 
-pub data Session {
-  exchanges: List<Exchange> = [],
-  offers: List<Offer> = [],  // One for each time that the extensions changed.
-  problems: List<Problem> = [],
+pub data Session { exchanges: List<Exchange> = [], problems: List<Problem> = [] }
+
+// Returns one offer for each time that the extensions changed.
+pub fn Session.offers(self) -> List<Offer> {
+  var offers = @exchanges.filter_map(exchange => {
+    :command(:hello(is_extended)) = exchange.sent else return none
+    offer_in(exchange.reply, is_extended)
+  })
+
+  offers.dedup()
+  offers
+}
+
+// A successful HELO withdraws the extensions, and a refused greeting changes nothing.
+fn offer_in(answer: Reply?, is_extended: Bool) -> Offer? {
+  reply = try answer
+  if not reply.is_success() { return none }
+  if is_extended { extensions.offered_in(reply) } else { Offer {} }
 }
 
 // The first file doesn't start as a client does, or the second doesn't start as a server does.
@@ -99,6 +113,7 @@ type Reader {
   unsure_refusal: Place? = none,
   is_matching: Bool = true,          // False once no more replies can be matched.
   is_signing_in: Bool = false,       // True from an AUTH until the next MAIL or RCPT.
+  offers_chunking: Bool? = none,     // This is none until an EHLO or a HELO succeeds.
   reported: Position = Position {},  // Where the last warning about the client's file was.
   session: Session = Session {},
 }
@@ -166,15 +181,12 @@ fn Reader.read_blank_line(edit self) {
   if @peek_reply()?.code is some(500..=502) { _ = @exchange(:command(:unrecognized)) }
 }
 
-// A successful HELO withdraws the extensions, and a refused greeting changes nothing.
 fn Reader.read_hello(edit self, is_extended: Bool) {
   proved require @has_read(:command(:hello(is_extended)))
   claim @is_between_commands()
 
-  reply = @exchange(:command(:hello(is_extended))) else return
-  if not reply.is_success() { return }
-  offer = if is_extended { extensions.offered_in(reply) } else { Offer {} }
-  if @session.offers.last() != offer { @session.offers.push(offer) }
+  reply = @exchange(:command(:hello(is_extended)))
+  if offer_in(reply, is_extended) is some(offer) { @offers_chunking = offer.has("CHUNKING") }
 }
 
 fn Reader.read_data(edit self) {
@@ -295,11 +307,10 @@ fn Reader.take_bytes(edit self, count: Int) -> [u8] {
 
 // A server that doesn't know BDAT doesn't skip the chunk, and answers its lines in its own way.
 fn Reader.check_chunk_was_skipped(edit self, refusal: Reply) {
-  is_offered = @session.offers.last().map(offer => offer.has("CHUNKING"))
-  if is_offered == true or refusal.code == 421 { return }
+  if @offers_chunking == true or refusal.code == 421 { return }
   if refusal.code is 500 | 502 {
     @stop_matching(:text_as_commands)
-  } else if is_offered == false {
+  } else if @offers_chunking == false {
     // Such a server would have said "unknown command", so this reply or EHLO's may be misplaced.
     @lose_step(refusal.line)
   }

@@ -87,7 +87,7 @@ test "files that aren't the two sides of a session are refused" {
 }
 
 fn offers(client: Str, server: Str) -> List<Text> {
-  read_session(wire(client), wire(server)).offers.map(offer => offer.entries.join(","))
+  read_session(wire(client), wire(server)).offers().map(offer => offer.entries.join(","))
 }
 
 test "extensions are learned from each EHLO that succeeds" {

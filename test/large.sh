@@ -46,3 +46,18 @@ awk 'BEGIN { for (i = 0; i < 600000; i++) printf "250\r\n451\r\n354\r\n250\r\n" 
 code=0
 timeout 60 "$PROGRAM" client server . 2> errors || code=$?
 test "$code" = 3
+
+# 300,000 extensions, and as many refused chunks that depend on the last of them.
+awk 'BEGIN {
+  printf "EHLO pc\r\n"
+  for (i = 0; i < 300000; i++) printf "BDAT 1\r\n."
+  printf "RSET\r\n"
+}' > client
+awk 'BEGIN {
+  for (i = 0; i < 300000; i++) printf "250-DSN\r\n"
+  printf "250 CHUNKING\r\n"
+  for (i = 0; i < 300000; i++) printf "503\r\n"
+  printf "250\r\n"
+}' > server
+timeout 60 "$PROGRAM" client server offered > table
+test "$(wc -c < offered/message-001.partial)" -eq 300000
