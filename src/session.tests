@@ -246,3 +246,9 @@ test "half a command isn't taken for a message's text" {
 test "no extensions are learned from a reply that was dropped" {
   expect offers("EHLO pc|MAIL FROM:<me>|DATA|.", "220|250-sender|250 is fine|354|250") == []
 }
+
+test "a refusal of EHLO as an unknown command isn't taken for a missing greeting" {
+  code = each(500, 502)
+  expect pairs("EHLO pc|HELO pc|RCPT TO:<a>|RCPT TO:<b>", "{code}|250|550|250")
+    == "hello {code}, hello 250, a 550, b 250"
+}
