@@ -80,7 +80,16 @@ data Plan {
   is_multiline: Bool,
 }
 
-data Script { plans: List<Plan>, has_lf_alone: Bool }
+// How the server answers the first EHLO. After a refusal, the client falls back to HELO.
+table Opening     | code: Int {
+  extended        | 250
+  unknown_verb    | 500
+  bad_name        | 501
+  not_implemented | 502
+  bad_parameter   | 504
+}
+
+data Script { opening: Opening = :extended, plans: List<Plan>, has_lf_alone: Bool }
 
 // A reply, with its lines joined as the table shows them. No two in a session have the same text.
 data Said { code: Int, quoted: Text }
@@ -162,7 +171,11 @@ fn Play.offer(edit self, keywords: Str) {
 fn play(script: Script, hang_up_at: Int? = none) -> Play {
   var played = Play { eol: if script.has_lf_alone { "\n" } else { "\r\n" }, hang_up_at }
   _ = played.reply(220, ["ready"])
-  _ = played.say("EHLO pc", 250)
+  if played.say("EHLO pc", script.opening.code).code >= 500 {
+    if played.say("HELO pc", 250).is_success() { played.offer("") }
+    _ = played.say("EHLO pc", 250)  // The plans need CHUNKING.
+  }
+
   for at, plan in script.plans {
     played.is_multiline = plan.is_multiline
     played.step_aside(plan.before)
@@ -351,6 +364,11 @@ fn expect_true_messages(found: Found, played: Play) {
 test "finds every outcome and every message" (script: Script) {
   played = play(script)
   expect unpack(played.client, played.server()) == played.truth()
+}
+
+test "finds them when the greeting is missing" (script: Script) {
+  played = play(script)
+  expect unpack(played.client, played.replies[1..].join("")) == played.truth()
 }
 
 test "finds them when the server hangs up at any point" (script: Script) {
