@@ -41,7 +41,8 @@ Outcomes
 Reading
 - Only CR LF, a dot and CR LF end a message. LF does instead if the client's file has no CR LF at all.
 - The client's file has to start with a command. The server's greeting and its reply to QUIT may be
-  missing.
+  missing. A failure at the top of the server's file is its greeting if the client starts with EHLO,
+  HELO or QUIT, unless its code is 500 to 504.
 - A last reply that lacks its line end is used, with a warning unless it's a 221.
 - A pair of files holds one session, so nothing after QUIT is read.
 - Reading stops at STARTTLS, unless it was refused or readable commands follow.
