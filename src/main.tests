@@ -159,3 +159,14 @@ test "the message is still saved if the greeting is cut short or damaged" with s
     expect read_file("out/message-001.eml") == "hi\r\n"
   })
 }
+
+test "a QUIT that gets another command's reply is reported" with scenarios {
+  // The 550 is b's, and comes one reply too late.
+  client = "MAIL FROM:<x>|RCPT TO:<b>|RCPT TO:<c>|BDAT 4 LAST|hi|QUIT"
+  with_session(client, "220|250|250|550|250|{each("250", "554", "250|421")}", () => {
+    result = run_command("c s out")
+    expect result.exit_code == 1
+    expect result.stderr
+      == "smtp-unpack: s:6: QUIT should get a 221, so the outcomes may be off by one reply\n"
+  })
+}
