@@ -467,6 +467,18 @@ test "a reply that's lost or repeated says nothing false" (script: Script, is_lo
   expect_nothing_false(found, played)
 }
 
+test "without the 221, such a reply gives a warning or changes nothing" (
+  script: Script,
+  is_lost: Bool,
+) {
+  played = play(script)
+  var replies = copy played.replies[..played.replies.size - 1]
+  at = 1 + Sim.below(replies.size - 1)
+  if is_lost { _ = replies.remove(at) } else { replies.insert(at, copy replies[at]) }
+  found = unpack(played.client, replies.join(""))
+  expect found.warnings != [] or found == played.truth()
+}
+
 test "no damaged byte makes the program panic" (script: Script, in_client: Bool, byte: u8) {
   played = play(script)
   var client = copy played.client, server = played.server().into_bytes()
