@@ -58,10 +58,10 @@ When the two sides disagree
   dropped, and so is every later one. The messages are still extracted.
 - A reply that was lost or added doesn't always cause such a mismatch, if the session lacks the 221
   that answers QUIT. The outcomes are then shown as matched, with a warning if a command or a reply
-  is left over.
+  is left over. A reply to QUIT other than 221 or 421 counts as left over.
 - Damage that leaves the bytes of an ordinary session can't be seen at all, and the outcomes may then
   be wrong with no warning. Examples are a lost reply with an added one, a lost reply in a session
-  that has no 221, and a lost reply before a DATA that's tried again at once, which looks like a
+  that ends with a 421, and a lost reply before a DATA that's tried again at once, which looks like a
   message that opens with `DATA`.
 - What follows a refused or unanswered DATA is a message if its first line isn't a command, or if a
   lone dot comes before the next DATA or BDAT. Otherwise it's commands after a refusal, as the

@@ -355,12 +355,14 @@ fn Reader.read_quit(edit self) {
   // Many clients hang up without waiting for this reply.
   if @peek_reply() is none {
     @record(:command(:quit), none)
-  } else if @exchange(:command(:quit)) is some(first)
-      and first.code != 221
-      and @peek_reply() is not none
-      and not @has_hung_up() {
-    // QUIT's own reply is still to come, so there was one reply too many.
-    @lose_step(first.line)
+  } else if @exchange(:command(:quit)) is some(reply) and reply.code != 221 {
+    if @peek_reply() is not none and not @has_hung_up() {
+      // QUIT's own reply is still to come, so there was one reply too many.
+      @lose_step(reply.line)
+    } else if reply.code != 421 {
+      // This is either an odd goodbye, or a reply that's left over.
+      @report_server(:odd_goodbye, reply.line)
+    }
   }
 
   @started_at = @at

@@ -188,7 +188,8 @@ test "an unrecognized line that succeeds ends the reading" {
 }
 
 test "the usual variations aren't taken for a lost step" {
-  expect pairs("XCLIENT NAME=pc|HELP|QUIT", "220|220|214|250") == "other 220, other 214, quit 250"
+  expect pairs("XCLIENT NAME=pc|HELP|QUIT", "220|220|214|250")
+    == "other 220, other 214, quit 250, odd_goodbye at server 4"
 }
 
 test "a message that's sent in spite of a refused DATA is still only text" {
