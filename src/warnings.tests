@@ -23,3 +23,13 @@ test "files that end after a transaction need no QUIT" {
 test "a cut that's been reported isn't reported again" {
   expect warnings("RCPT TO:<a>|BDAT 4|hi", "250") == ["no_reply at client 2"]
 }
+
+test "a message that may have gone to an earlier transaction's recipients is reported" {
+  named = "MAIL FROM:<x>|RCPT TO:<a>"
+  expect warnings("{named}|BDAT 4 LAST|hi|DATA|hi|.", "250|250|504|354|250")
+    == ["carried_over at client 6"]
+  expect warnings("{named}|DATA|MAIL FROM:<y>|RCPT TO:<b>|DATA|hi|.", "250|250|451|501|250|354|250")
+    == ["carried_over at client 7"]
+  expect warnings("RCPT TO:<a>|MAIL FROM:<y>|DATA|hi|.", "250|503|354|250")
+    == ["carried_over at client 4"]
+}
