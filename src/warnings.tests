@@ -1,4 +1,5 @@
 import ./helpers { wire }
+import ./outcomes
 
 fn warnings(client: Str, server: Str) -> List<Text> {
   sent = wire(client)
@@ -32,4 +33,44 @@ test "a message that may have gone to an earlier transaction's recipients is rep
     == ["carried_over at client 7"]
   expect warnings("RCPT TO:<a>|MAIL FROM:<y>|DATA|hi|.", "250|503|354|250")
     == ["carried_over at client 4"]
+}
+
+// What a client may try in the middle of a transaction, with replies that change nothing.
+table Detour  | lines: Str       | replies: Str {
+  idle        | "NOOP"           | "250"
+  stranger    | "RCPT TO:<b>"    | "550"
+  nested_mail | "MAIL FROM:<y>"  | "503"
+  bad_mail    | "MAIL FROM:<y>"  | "501"
+  busy_data   | "DATA|NOOP"      | "451|250"
+  chunk       | "BDAT 4|hi"      | "504"
+  last_chunk  | "BDAT 4 LAST|hi" | "504"
+  reset       | "RSET"           | "502"
+  hello       | "EHLO pc"        | "503"
+  start_tls   | "STARTTLS"       | "454"
+}
+
+// Names a, and sends a message that's accepted after the detours and any fresh start.
+fn with_detours(has_mail: Bool, detours: [Detour], restart: Str?) -> (Text, Text) {
+  var steps = List<(Str, Str)>()
+  if has_mail { steps.push(("MAIL FROM:<x>", "250")) }
+  steps.push(("RCPT TO:<a>", "250"))
+  for detour in detours { steps.push((detour.lines, detour.replies)) }
+  if restart is some(command) { steps.push((command, "250")) }
+  steps.push(("DATA|hi|.", "354|250"))
+  (steps.map(step => Text(step.0)).join("|"), steps.map(step => Text(step.1)).join("|"))
+}
+
+test "whoever got the message is accepted, or there's a warning" (
+  has_mail: Bool,
+  detours: List<Detour>,
+) {
+  (client, server) = with_detours(has_mail, detours, none)
+  all = transactions.group(session.read_session(wire(client), wire(server)).exchanges)
+  is_accepted = outcomes.judge(all[0])[0].outcome == :accepted
+  expect warnings(client, server).size == if is_accepted { 0 } else { 1 }
+}
+
+test "a fresh start leaves no such doubt" (has_mail: Bool, detours: List<Detour>) {
+  (client, server) = with_detours(has_mail, detours, each("RSET", "EHLO pc", "MAIL FROM:<z>"))
+  expect warnings(client, server) == []
 }
