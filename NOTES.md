@@ -14,6 +14,10 @@
   again at once gets `unknown` too.
 - **Is a session without QUIT cut short?** Only if the files end in the middle of a transaction.
   Between two transactions they count as whole, since many clients hang up without QUIT.
+- **Who got a message that was accepted with no fresh start?** After chunks, a refused last chunk or
+  a refused MAIL, the server may have kept the earlier recipients. They keep the outcome of their own
+  try, and a warning says that the message may have gone to them too. The alternative is to call them
+  accepted, which is wrong if the server had dropped them.
 
 ## Rules that must always hold
 1. Nobody is shown as accepted unless the server accepted both their address and the finished
@@ -36,7 +40,8 @@ Outcomes
 - A 421 that ends the server's file answers every command that's left, and defers the recipients of
   an unfinished message.
 - RSET, EHLO, HELO, STARTTLS and a new MAIL end a transaction, unless they're refused with anything
-  but 421.
+  but 421. A refused MAIL does end one that has no accepted MAIL. After a chunk or a refused DATA it
+  ends any, unless its code is 503.
 
 Reading
 - Only CR LF, a dot and CR LF end a message. LF does instead if the client's file has no CR LF at all.

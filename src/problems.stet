@@ -13,6 +13,7 @@ pub type Kind =
   | not_a_command
   | unclear_data
   | unclear_retry
+  | carried_over
   | bad_chunk
   | wrong_count
   | text_as_commands
@@ -33,6 +34,7 @@ pub table Kind.message(self) -> Str {
   :not_a_command    => "this isn't a known command, so the rest of the file wasn't read"
   :unclear_data     => "there's no telling whether a message follows, so the rest wasn't read"
   :unclear_retry    => "this DATA may be the message's first line, so the replies before it weren't used"
+  :carried_over     => "this message had no fresh start, so it may have gone to earlier recipients too"
   :bad_chunk        => "this BDAT can't be read, so the rest of the file wasn't read"
   :wrong_count      => "no command follows this chunk, so its count is wrong, and the rest wasn't read"
   :text_as_commands => "the server wasn't expecting this text, so its later replies weren't used"
@@ -42,11 +44,11 @@ pub table Kind.message(self) -> Str {
 
 // Whether the files contradict what was made of them, and don't merely end too soon.
 pub table Kind.is_contradiction(self) -> Bool {
-  :cut_command or :cut_message or :encrypted or :unclear_data    => false
-  :cut_reply or :cut_transaction or :unclear_retry               => false
-  :no_reply or :unreadable_reply or :spare_reply or :odd_goodbye => false
-  :not_a_command or :bad_chunk or :wrong_count                   => true
-  :text_as_commands or :after_quit or :out_of_step               => true
+  :cut_command or :cut_message or :encrypted or :unclear_data       => false
+  :cut_reply or :cut_transaction or :unclear_retry or :carried_over => false
+  :no_reply or :unreadable_reply or :spare_reply or :odd_goodbye    => false
+  :not_a_command or :bad_chunk or :wrong_count                      => true
+  :text_as_commands or :after_quit or :out_of_step                  => true
 }
 
 pub type Side = client | server
