@@ -253,3 +253,14 @@ test "a refusal of EHLO as an unknown command isn't taken for a missing greeting
   expect pairs("EHLO pc|HELO pc|RCPT TO:<a>|RCPT TO:<b>", "{code}|250|550|250")
     == "hello {code}, hello 250, a 550, b 250"
 }
+
+test "a message after a refused DATA is still text if it opens with a word such as Help" {
+  expect pairs("DATA|Help me|dear all|RCPT TO:<a>|quit", "554|214|500|550|221")
+    == "start_data 554, [Help me|dear all|RCPT TO:<a>|quit|] 554, "
+      + "cut_message at client 2, text_as_commands at client 2"
+}
+
+test "a later DATA with an argument doesn't turn commands into a message" {
+  expect pairs("DATA|RSET|RCPT TO:<a>|DATA x|hi|.", "554|250|250|354|250")
+    == "start_data 554, reset 250, a 250, start_data 354, [hi|] 250"
+}

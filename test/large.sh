@@ -39,6 +39,12 @@ awk 'BEGIN { for (i = 0; i < 100000; i++) printf "250\r\n250\r\n451\r\n250\r\n" 
 "$PROGRAM" client server many > table
 test "$(grep -c '1 deferred' table)" = 100000
 
+# The look ahead also has to stop at a DATA that has an argument.
+awk 'BEGIN { for (i = 0; i < 100000; i++) printf "RSET\r\nDATA x\r\n" }' > client
+awk 'BEGIN { for (i = 0; i < 100000; i++) printf "250\r\n501\r\n" }' > server
+timeout 60 "$PROGRAM" client server sloppy > table
+grep -qF 'No messages were found.' table
+
 # 600,000 warnings, each of which needs its line. The folder isn't empty, so that the run ends with
 # code 3 once the session is read, and doesn't save that many files.
 awk 'BEGIN { for (i = 0; i < 600000; i++) printf "RCPT TO:<a>\r\nDATA\r\nDATA\r\nhi\r\n.\r\n" }' > client
