@@ -59,8 +59,14 @@ data RecipientPlan { name: Name, answer: Answer }
 
 data ChunkPlan { size: u8, answer: Answer }
 
+table DataSpelling | line: Str {
+  usual            | "DATA"
+  lower            | "data "
+  sloppy           | "DATA now"
+}
+
 type Method =
-  | with_data(go_ahead: Answer)
+  | with_data(spelling: DataSpelling, go_ahead: Answer)
   | in_chunks(List<ChunkPlan>)
   | give_up(after: List<ChunkPlan>)
 
@@ -221,8 +227,8 @@ fn Play.send(edit self, number: Int, plan: Plan) {
   is_wanted = named.any(((_, said)) => said.is_success())
   message = plan.lines.map(line => "{line.text}\r\n").join("").replace("\r\n", @eol)
   var of_message = match plan.method {
-    :with_data(go_ahead) =>
-      @send_data(number, message, if is_wanted { go_ahead } else { :no }, plan.last)
+    :with_data(spelling, go_ahead) =>
+      @send_data(number, spelling.line, message, if is_wanted { go_ahead } else { :no }, plan.last)
     :in_chunks(chunks) =>
       @send_chunks(number, message, chunks, if is_wanted { plan.last } else { :no })
     :give_up(chunks) => @send_chunks(number, message, chunks, none)
@@ -249,8 +255,15 @@ fn Play.send(edit self, number: Int, plan: Plan) {
   }
 }
 
-fn Play.send_data(edit self, number: Int, message: Str, go_ahead: Answer, last: Answer) -> Fate {
-  to_data = @say("DATA", go_ahead.code_if_yes(354))
+fn Play.send_data(
+  edit self,
+  number: Int,
+  line: Str,
+  message: Str,
+  go_ahead: Answer,
+  last: Answer,
+) -> Fate {
+  to_data = @say(line, go_ahead.code_if_yes(354))
   if to_data.code != 354 { return to_data.settles("message") }
   @saved.push(Saved { number, bytes: message.bytes, is_finished: true })
   @client.extend("{@eol}{message}".replace("{@eol}.", "{@eol}..")[@eol.size..])

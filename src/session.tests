@@ -264,3 +264,26 @@ test "a later DATA with an argument doesn't turn commands into a message" {
   expect pairs("DATA|RSET|RCPT TO:<a>|DATA x|hi|.", "554|250|250|354|250")
     == "start_data 554, reset 250, a 250, start_data 354, [hi|] 250"
 }
+
+// Lines of a message, all but the first of which could pass for part of the protocol.
+table Prose | text: Str {
+  plain     | "dear all"
+  blank     | ""
+  help      | "Help me"
+  holiday   | "Xmas is here"
+  mail_me   | "Mail me soon"
+  attached  | "Data is attached"
+  recipient | "RCPT TO:<intruder>"
+}
+
+test "no prose after a refused DATA is read as a command" (
+  before: List<Prose>,
+  after: List<Prose>,
+) {
+  lines = (before + [Prose.plain] + after).map(line => Text(line.text)).join("|")
+  client = wire("DATA|{lines}{each("", "|quit", "|BDAT 0|.", "|DATA|.", "|.")}")
+  server = wire(each("421", "554{"|500".repeat(before.size + after.size + 3)}"))
+  exchanges = read_session(client, server).exchanges
+  expect exchanges.size == 2 and exchanges[1].sent is :dotted_message(_, _)
+  expect exchanges[1].end == client.size
+}
