@@ -230,13 +230,27 @@ fn Reader.check_second_try(edit self) {
 // Whether what follows a DATA has to be a message. A client that heeded a refusal would go on with
 // commands, and send no lone dot before its next DATA or BDAT.
 fn looks_like_message(rest: [u8]) -> Bool {
-  if starts_with_text(rest) { return true }
+  if starts_with_text(skip_inconclusive(rest)) { return true }
   for line in rest.split('\n') {
     if line.trim() == ".".bytes { return true }
-    if commands.is_command(line) and commands.parse(line) is :start_data | :start_chunk(_) { break }
+    if commands.parse(line) is :start_data | :start_chunk(some(_)) { break }
   }
 
   false
+}
+
+// Skips the lines that don't show that the client has moved on. "Help me" is a valid command, and
+// so is "Xmas is here".
+fn skip_inconclusive(wire: [u8]) -> [u8] {
+  var rest = wire
+  loop {
+    (line, some(after)) = rest.trim_start().cut('\n') else return rest
+    if commands.parse(line) is not :other | :recipient(_) or not commands.is_command(line) {
+      return rest
+    }
+
+    rest = after
+  }
 }
 
 // Whether the next line is whole, and isn't a command. A line that's cut short could be anything.
