@@ -40,3 +40,8 @@ test "BDAT takes a count, and LAST or nothing" {
   arguments = each("", "-1", "+1", "1 FIRST", "1 LAST LAST", "9223372036854775808", "9".repeat(30))
   expect parse("BDAT {arguments}") == :start_chunk(none)
 }
+
+test "a bare address keeps the letters that spell TO or FROM" {
+  expect parse("RCPT tom@x.org") == :recipient("tom@x.org")
+  expect parse("MAIL fromage@x.org") == :mail("fromage@x.org")
+}
