@@ -45,3 +45,13 @@ test "a bare address keeps the letters that spell TO or FROM" {
   expect parse("RCPT tom@x.org") == :recipient("tom@x.org")
   expect parse("MAIL fromage@x.org") == :mail("fromage@x.org")
 }
+
+type Syllable = to | from | ann
+
+test "an address comes out whole, however its command is spelled" (name: List<Syllable>) {
+  address = "{name.map(it => Text(it.name)).join("")}@x.org"
+  path = "{each(address, "<{address}>")}{each("", " SIZE=9")}"
+  keyword = each("KEY:", "KEY: ", "KEY :", "KEY ", "")
+  expect parse("RCPT {keyword.replace("KEY", "TO")}{path}") == :recipient(address)
+  expect parse("MAIL {keyword.replace("KEY", "from")}{path}") == :mail(address)
+}
