@@ -90,9 +90,13 @@ fn strip_keyword(text: Str, keyword: Str) -> Str? {
   }
 }
 
+const keyword_ends = ascii_set(" \t:<")
+
 // Takes the address out of an argument such as "TO:<ann@example.org> NOTIFY=NEVER".
 fn address_in(argument: Str, keyword: Str) -> Text {
-  path = (strip_keyword(argument, keyword) else argument).trim().trim_prefix(":").trim()
+  end = argument.find_in(keyword_ends) else argument.size
+  rest = if argument[..end].equals_no_case_ascii(keyword) { argument[end..] } else { argument }
+  path = rest.trim().trim_prefix(":").trim()
   if path.strip_prefix("<") is some(inside) { up_to(inside, '>') } else { up_to(path, ' ') }
 }
 
