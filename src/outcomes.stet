@@ -25,6 +25,14 @@ pub fn judge(transaction: Transaction) -> List<Verdict> {
       and (verdict.outcome == :refused) == has_class(verdict.reply, 5)
   }
 
+  // Nor is a failure of the address or of the message's text passed off as abandoned or unknown.
+  claim every at, recipient in transaction.recipients {
+    if has_failed(recipient.reply)
+        or (has_class(recipient.reply, 2) and was_turned_down(transaction.message)) {
+      result[at].outcome is :deferred | :refused
+    }
+  }
+
   // The reply that's shown is from the stage that's shown, and no other recipient's.
   claim every at, verdict in result { is_backed(verdict, transaction, at) }
 
@@ -41,6 +49,7 @@ type Fate = taken(Reply) | failed(Failure) | unanswered | unfinished
 // already on their way with a mere "bad sequence".
 fn fate_of(sent: Message?) -> Fate {
   claim (result is :taken(_)) == was_taken(sent)
+  claim if was_turned_down(sent) { result is :failed(_) }
   claim if result is :taken(reply) { has_class(reply, 2) and is_last_reply(reply, sent) }
   claim if result is :failed(reply) { is_first_failure(reply, sent) }
 
@@ -116,6 +125,15 @@ pub spec fn was_taken(sent: Message?) -> Bool {
     and message.is_finished
     and message.replies.size > 0
     and every reply in message.replies { has_class(reply, 2) }
+}
+
+pub spec fn has_failed(answer: Reply?) -> Bool { has_class(answer, 4) or has_class(answer, 5) }
+
+// Whether a piece of the message failed, after all the earlier ones were accepted.
+pub spec fn was_turned_down(sent: Message?) -> Bool {
+  sent is some(message) and any at, answer in message.replies {
+    has_failed(answer) and every earlier in message.replies[..at] { has_class(earlier, 2) }
+  }
 }
 
 pub spec fn is_last_reply(reply: Reply, sent: Message?) -> Bool {
