@@ -18,6 +18,14 @@
   a refused MAIL, the server may have kept the earlier recipients. They keep the outcome of their own
   try, and a warning says that the message may have gone to them too. The alternative is to call them
   accepted, which is wrong if the server had dropped them.
+- **Should a left-over command or reply make the outcomes `unknown`?** With no 221, a lost or added
+  reply looks like a file that's merely cut short. The outcomes are shown with a warning, so a refused
+  recipient can look accepted. The alternative loses the latest outcomes of every cut session.
+- **Does a refused chunk decide for someone who's named after it?** It does, even if the last chunk is
+  accepted, since RFC 3030 says that the transaction has failed. The alternative is `unknown`.
+- **Should a message be saved if its end is in doubt?** It is, with a warning, so it may hold later
+  commands, even AUTH's. That takes a count that's too large, a lost lone dot, or an unknown command
+  after a refused DATA. The alternative is to lose its text.
 
 ## Rules that must always hold
 1. Nobody is shown as accepted unless the server accepted both their address and the finished
@@ -52,11 +60,12 @@ Reading
 - A pair of files holds one session, so nothing after QUIT is read.
 - Reading stops at STARTTLS, unless it was refused or readable commands follow.
 - Reading stops at an unknown command, unless the server refused it. LMTP and BURL aren't supported.
-  A private command that starts with X, such as XFORWARD, counts as known.
+  A private command that starts with X and has only letters and digits, such as XFORWARD, counts as
+  known.
 - Reading stops at a BDAT whose count can't be read, or whose chunk isn't followed by a command.
-- What follows AUTH is never printed or saved. A line that starts with MAIL FROM: is never taken for
-  a credential. DATA could be one, so between AUTH and the next MAIL or RCPT, reading stops at a
-  DATA that has text after it and didn't get a 354.
+- What follows an AUTH that's read as a command is never printed or saved. A line that starts with
+  MAIL FROM: is never taken for a credential. DATA could be one, so between AUTH and the next MAIL or
+  RCPT, reading stops at a DATA that has text after it and didn't get a 354.
 
 When the two sides disagree
 - If a reply can't belong to its command, such as a 354 to RCPT, every reply since the last 354 is
@@ -79,4 +88,5 @@ When the two sides disagree
 Output
 - Transactions are numbered in order, so one that has no message leaves a gap in the files' numbers.
 - Only their owner can read the saved messages.
+- A run that's killed may leave a hidden file that ends in `.saving~`, so the folder isn't empty.
 - Control characters and invalid UTF-8 in the table are shown as U+FFFD.
