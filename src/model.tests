@@ -82,6 +82,7 @@ data Plan {
   lines: List<Line>,
   method: Method,
   last: Answer,
+  lingers: Bool,     // Whether other commands come before the restart.
   restart: Restart,  // What follows a message that wasn't accepted.
   is_multiline: Bool,
 }
@@ -236,6 +237,12 @@ fn Play.send(edit self, number: Int, plan: Plan) {
 
   @is_in_transaction = false
   if of_message.outcome != "accepted" {
+    if plan.lingers and of_message.outcome != "abandoned" {
+      @is_in_transaction = @saved.last_where(it => it.is_finished)?.number != number
+      @step_aside(:unknown_command)
+      @is_in_transaction = false
+    }
+
     to_restart = @say(plan.restart.command, 250)
     if to_restart.code == 421 and of_message.outcome == "abandoned" {
       of_message = to_restart.settles("message")
