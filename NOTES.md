@@ -78,9 +78,9 @@ When the two sides disagree
   that ends with a 421, and a lost reply before a DATA that's tried again at once, which looks like a
   message that opens with `DATA`.
 - What follows a refused or unanswered DATA is a message if a lone dot comes before the next DATA or
-  BDAT, or if its first line isn't a command, leaving aside RCPT and commands that affect no message,
-  such as HELP. Otherwise it's commands after a refusal, as the server took it to be, and reading
-  stops if there was no reply.
+  BDAT, or if its first line isn't a command, leaving aside RCPT and commands such as HELP that
+  affect no message, but not NOOP. Otherwise it's commands after a refusal, as the server took it to
+  be, and reading stops if there was no reply.
 - If those commands then run into a contradiction before the next 354, they're left out.
 - After a message that was sent in spite of a refused DATA, or a chunk sent to a server that doesn't
   know BDAT, no later reply is used, since that server answered the text as commands.

@@ -59,6 +59,12 @@ pub fn is_command(line: [u8]) -> Bool {
   }
 }
 
+// Whether this is a valid command that doesn't show that the client has moved on from a message.
+// "Help me" is one, and so is "Xmas is here".
+pub fn is_inconclusive(line: [u8]) -> Bool {
+  is_command(line) and parse(line) is :other | :recipient(_) and split_verb(line).0 != "NOOP"
+}
+
 // Returns the first line that isn't blank.
 pub fn first_line(wire: [u8]) -> [u8] { wire.trim_start().cut('\n').0 }
 

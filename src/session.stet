@@ -239,16 +239,11 @@ fn looks_like_message(rest: [u8]) -> Bool {
   false
 }
 
-// Skips the lines that don't show that the client has moved on. "Help me" is a valid command, and
-// so is "Xmas is here".
 fn skip_inconclusive(wire: [u8]) -> [u8] {
   var rest = wire
   loop {
     (line, some(after)) = rest.trim_start().cut('\n') else return rest
-    if commands.parse(line) is not :other | :recipient(_) or not commands.is_command(line) {
-      return rest
-    }
-
+    if not commands.is_inconclusive(line) { return rest }
     rest = after
   }
 }

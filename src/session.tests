@@ -291,6 +291,6 @@ test "no prose after a refused DATA is read as a command" (
 test "a NOOP after a refused DATA shows that commands follow" {
   expect pairs("DATA|NOOP|TURN|QUIT", "554|250|502|221")
     == "start_data 554, other 250, unrecognized 502, quit 221"
-  expect pairs("DATA x|NOOP|DATA x|QUIT", "501|250|501|221")
-    == "start_data 501, other 250, start_data 501, quit 221"
+  expect pairs("RSET|DATA x|NOOP|DATA x|QUIT", "250|501|250|501|221")
+    == "reset 250, start_data 501, other 250, start_data 501, quit 221"
 }
