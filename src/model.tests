@@ -499,6 +499,46 @@ test "without the 221, such a reply gives a warning or changes nothing" (
   expect found.warnings != [] or found == played.truth()
 }
 
+test "without the 221, a repeated reply still says nothing false" (script: Script) {
+  var played = play(script)
+  var replies = copy played.replies[..played.replies.size - 1]
+  at = 1 + Sim.below(replies.size - 1)
+  replies.insert(at, copy replies[at])
+  found = unpack(played.client, replies.join(""))
+  if found.warnings.has(:unclear_retry) { played.drop_opening_data(found) }
+  expect_nothing_false(found, played)
+}
+
+type WrongGoodbye = Int where 200 <= it <= 599 and it is not 221 | 421
+
+test "a wrong reply to QUIT costs all that came after the last 354, and no more" (
+  script: Script,
+  code: WrongGoodbye,
+) {
+  played = play(script)
+  replies = played.replies[..played.replies.size - 1]
+  ending = each("", "221 bye{played.eol}", "421 bye{played.eol}")
+  found = unpack(played.client, "{replies.join("")}{code} bye{played.eol}{ending}")
+  expect found.warnings.any(kind => kind.message().contains("QUIT"))
+  expect_nothing_false(found, played)
+
+  // A reply's text starts with its position, as in "250 #7.".
+  last_go_ahead = replies.find_last_where(reply => reply.starts_with("354")) else 0
+  for at, real in played.rows {
+    position = real.fate.reply.cut('#').1?.cut('.').0.to_int()
+    if position is some(n) and n < last_go_ahead {
+      expect found.rows[at] == real
+    } else if found.rows.get(at) is some(row) {
+      expect row.fate.reply == "-"
+    }
+  }
+
+  // A server that merely has its own way to say goodbye loses no recipient and no message.
+  if ending == "" and (code >= 400 or code == 250) {
+    expect found.rows.size == played.rows.size and found.saved == played.saved
+  }
+}
+
 test "no damaged byte makes the program panic" (script: Script, in_client: Bool, byte: u8) {
   played = play(script)
   var client = copy played.client, server = played.server().into_bytes()

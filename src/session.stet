@@ -10,7 +10,7 @@ import ./problems { Problem }
 import ./replies { Reply }
 import ./session_spec {
   awaits_message, end_of, follows, is_answered, is_blank, is_command_line, is_in_turn, is_line,
-  is_own_reply, is_read_from, is_read_in_order, reply_in_turn,
+  is_own_reply, is_read_from, is_read_in_order, keeps_only_sure, reply_in_turn,
 }
 
 pub type Sent =
@@ -360,6 +360,11 @@ fn Reader.read_start_tls(edit self) {
 fn Reader.read_quit(edit self) {
   proved require @has_read(:command(:quit))
   claim @is_between_commands()
+
+  // After any other goodbye there's a warning, and no reply since the last 354 is kept.
+  claim if (old self).peek_reply() is some(reply) and reply.code is not 221 | 421 {
+    not @session.problems.is_empty() and not @is_matching and keeps_only_sure(@session.exchanges)
+  }
 
   // Many clients hang up without waiting for this reply.
   if @peek_reply() is none {

@@ -42,6 +42,13 @@ pub spec fn is_answered(exchanges: [Exchange]) -> Bool {
   }
 }
 
+// Whether no exchange after the last 354 has a reply.
+pub spec fn keeps_only_sure(exchanges: [Exchange]) -> Bool {
+  every at, exchange in exchanges {
+    exchange.reply is none or any later in at..exchanges.size { exchanges[later].reply?.code == 354 }
+  }
+}
+
 // Whether these bytes are only white space.
 pub spec fn is_blank(client: [u8], start: Int, end: Int) -> Bool {
   0 <= start <= end <= client.size and every at in start..end { client[at].is_space() }
