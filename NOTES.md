@@ -37,6 +37,8 @@
    them, however the commands were batched.
 5. When the files don't show what happened, I'm told so, and don't get a guess.
 6. None of my files is overwritten.
+7. If QUIT is answered with anything but 221 or 421, nobody is shown as accepted on the strength of a
+   reply after the last 354.
 
 ## Other rules
 Outcomes
@@ -69,10 +71,11 @@ Reading
 
 When the two sides disagree
 - If a reply can't belong to its command, such as a 354 to RCPT, every reply since the last 354 is
-  dropped, and so is every later one. The messages are still extracted.
+  dropped, and so is every later one. The messages are still extracted. Any reply to QUIT but 221 or
+  421 is such a reply, and its warning names QUIT.
 - A reply that was lost or added doesn't always cause such a mismatch, if the session lacks the 221
   that answers QUIT. The outcomes are then shown as matched, with a warning if a command or a reply
-  is left over. A reply to QUIT other than 221 or 421 counts as left over.
+  is left over.
 - Damage that leaves the bytes of an ordinary session can't be seen at all, and the outcomes may then
   be wrong with no warning. Examples are a lost reply with an added one, a lost reply in a session
   that ends with a 421, and a lost reply before a DATA that's tried again at once, which looks like a
@@ -81,7 +84,8 @@ When the two sides disagree
   BDAT, or if its first line isn't a command, leaving aside RCPT and commands such as HELP that
   affect no message, but not NOOP. Otherwise it's commands after a refusal, as the server took it to
   be, and reading stops if there was no reply.
-- If those commands then run into a contradiction before the next 354, they're left out.
+- If those commands then run into a contradiction before the next 354, they're left out. They stay
+  if the only fault is that QUIT got an ordinary 2xx or a failure, with at most a 421 after it.
 - After a message that was sent in spite of a refused DATA, or a chunk sent to a server that doesn't
   know BDAT, no later reply is used, since that server answered the text as commands.
 

@@ -166,8 +166,8 @@ test "a QUIT that gets another command's reply is reported" with scenarios {
   with_session(client, "220|250|250|550|250|{each("250", "554", "250|421")}", () => {
     result = run_command("c s out")
     expect result.exit_code == 1
-    expect result.stderr
-      == "smtp-unpack: s:6: QUIT should get a 221, so the outcomes may be off by one reply\n"
+    expect result.stdout.contains("0 of 2 recipients, 2 unknown.")
+    expect result.stderr == odd_goodbye_at(6)
   })
 }
 

@@ -10,6 +10,7 @@ pub type Kind =
   | unreadable_reply
   | spare_reply
   | odd_goodbye
+  | stray_goodbye
   | not_a_command
   | unclear_data
   | unclear_retry
@@ -30,7 +31,8 @@ pub table Kind.message(self) -> Str {
   :no_reply         => "there's no reply to this, or to anything after it"
   :unreadable_reply => "this isn't a whole reply, so the rest of the file wasn't read"
   :spare_reply      => "there's no command for this reply, or for any after it"
-  :odd_goodbye      => "QUIT should get a 221, so the outcomes may be off by one reply"
+  :odd_goodbye      => "QUIT should get a 221, so no reply since the last sure match was used"
+  :stray_goodbye    => "this reply doesn't fit QUIT, so none since the last sure match was used"
   :not_a_command    => "this isn't a known command, so the rest of the file wasn't read"
   :unclear_data     => "there's no telling whether a message follows, so the rest wasn't read"
   :unclear_retry    => "this DATA may be the message's first line, so the replies before it weren't used"
@@ -47,7 +49,7 @@ pub table Kind.is_contradiction(self) -> Bool {
   :cut_command or :cut_message or :encrypted or :unclear_data       => false
   :cut_reply or :cut_transaction or :unclear_retry or :carried_over => false
   :no_reply or :unreadable_reply or :spare_reply or :odd_goodbye    => false
-  :not_a_command or :bad_chunk or :wrong_count                      => true
+  :not_a_command or :bad_chunk or :wrong_count or :stray_goodbye    => true
   :text_as_commands or :after_quit or :out_of_step                  => true
 }
 

@@ -121,8 +121,9 @@ type Reader {
   claim every method { @at >= old @at }
   claim is_in_turn(@session.exchanges, @server, @first_reply)
   claim is_read_in_order(@session.exchanges, @client, @line_end)
+  claim @sure_count == 0 or @session.exchanges.get(@sure_count - 1)?.reply?.code == 354
   claim if @unsure_refusal is some(place) {
-    place.exchange_count <= @session.exchanges.size
+    @sure_count <= place.exchange_count <= @session.exchanges.size
       and not awaits_message(@session.exchanges[..place.exchange_count])
   }
   claim if @session.problems.is_empty() { @is_matching and is_answered(@session.exchanges) }
@@ -367,20 +368,28 @@ fn Reader.read_quit(edit self) {
   }
 
   // Many clients hang up without waiting for this reply.
-  if @peek_reply() is none {
-    @record(:command(:quit), none)
-  } else if @exchange(:command(:quit)) is some(reply) and reply.code != 221 {
-    if @peek_reply() is not none and not @has_hung_up() {
-      // QUIT's own reply is still to come, so there was one reply too many.
-      @lose_step(reply.line)
-    } else if reply.code != 421 {
-      // This is either an odd goodbye, or a reply that's left over.
-      @report_server(:odd_goodbye, reply.line)
-    }
+  goodbye = if @peek_reply() is none { none } else { @require_reply() }
+  @record(:command(:quit), goodbye)
+  if goodbye is some(reply) and @fault_in_goodbye(reply) is some(kind) {
+    @lose_step(reply.line, kind)
   }
 
   @started_at = @at
   if not @client[@at..].trim_start().is_empty() { @stop(:after_quit) }
+}
+
+// Returns none if this reply, which was just matched to QUIT, can be trusted as QUIT's own.
+fn Reader.fault_in_goodbye(self, reply: Reply) -> problems.Kind? {
+  // If QUIT's own reply is still to come, there was one reply too many.
+  has_more = @peek_reply() is not none and not @has_hung_up()
+  match reply.code {
+    221 => none
+    421 => if has_more { :out_of_step } else { none }
+
+    // This may only be the server's way, which is no reason to doubt what was read as a command.
+    _ if not has_more and (reply.is_failure() or is_plain_success(reply)) => :odd_goodbye
+    else => :stray_goodbye
+  }
 }
 
 // Only a reply shows that the server took such a line for a command.
@@ -483,25 +492,31 @@ fn Reader.require_reply(edit self) -> Reply? {
   reply
 }
 
-// Anything may fail, but some codes for success belong to one command.
+// Anything may fail, but some codes for success belong to one command. QUIT has a stricter rule of
+// its own, in `fault_in_goodbye`.
 fn can_answer(sent: Sent, reply: Reply) -> Bool {
   if reply.is_failure() { return true }
-  is_ordinary = reply.is_success() and reply.code is not 220 | 221 | 235
   match sent {
     :command(:start_data) => reply.code == 354
     :command(:sign_in) => reply.code is 235 | 334
     :command(:start_tls) => reply.code == 220
-    :command(:quit) => reply.code == 221 or is_ordinary
-    :command(:other) => reply.code == 220 or is_ordinary  // XCLIENT gets a new greeting.
+    // XCLIENT gets a new greeting.
+    :command(:other) => reply.code == 220 or is_plain_success(reply)
     :command(:unrecognized) => false
-    else => is_ordinary
+    else => is_plain_success(reply)
   }
+}
+
+fn is_plain_success(reply: Reply) -> Bool {
+  reply.is_success() and reply.code is not 220 | 221 | 235
 }
 
 // A reply is missing or extra somewhere before this line of the server's file. Any match since the
 // last sure one could be off by one, and give a recipient somebody else's reply.
-fn Reader.lose_step(edit self, line: Size) {
-  @report_server(:out_of_step, line)
+fn Reader.lose_step(edit self, line: Size, kind: problems.Kind = :out_of_step) {
+  claim keeps_only_sure(@session.exchanges)
+
+  @report_server(kind, line)
   @drop_unsure_replies()
   @is_matching = false
 }

@@ -173,7 +173,20 @@ test "a lost reply doesn't give a recipient the next one's" {
 
 test "an extra reply doesn't give a message a recipient's" {
   expect pairs("RCPT TO:<a>|BDAT 0 LAST|QUIT", "220|250|250|{each(250, 554)}|221")
-    == "a ?, () ?, quit ?, out_of_step at server 4"
+    == "a ?, () ?, quit ?, stray_goodbye at server 4"
+}
+
+test "a 421 is a goodbye only if it's the last reply" {
+  expect pairs("NOOP|QUIT", "220|250|421") == "other 250, quit 421, end 421"
+  expect pairs("NOOP|QUIT", "220|250|421|221") == "other ?, quit ?, out_of_step at server 3"
+}
+
+test "commands after a refused DATA outlast an odd goodbye, but not another command's reply" {
+  client = "DATA|RSET|RCPT TO:<a>|QUIT"
+  expect pairs(client, "554|250|250|{each("250", "554", "250|421")}")
+    == "start_data ?, reset ?, a ?, quit ?, odd_goodbye at server 4"
+  expect pairs(client, "554|250|250|{each("354", "220", "250|221")}")
+    == "start_data ?, stray_goodbye at server 4, unclear_data at client 1"
 }
 
 test "replies up to the last 354 are kept when the sides fall out of step" {
@@ -188,8 +201,7 @@ test "an unrecognized line that succeeds ends the reading" {
 }
 
 test "the usual variations aren't taken for a lost step" {
-  expect pairs("XCLIENT NAME=pc|HELP|QUIT", "220|220|214|250")
-    == "other 220, other 214, quit 250, odd_goodbye at server 4"
+  expect pairs("XCLIENT NAME=pc|HELP|QUIT", "220|220|214|221") == "other 220, other 214, quit 221"
 }
 
 test "a message that's sent in spite of a refused DATA is still only text" {

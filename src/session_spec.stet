@@ -45,7 +45,8 @@ pub spec fn is_answered(exchanges: [Exchange]) -> Bool {
 // Whether no exchange after the last 354 has a reply.
 pub spec fn keeps_only_sure(exchanges: [Exchange]) -> Bool {
   every at, exchange in exchanges {
-    exchange.reply is none or any later in at..exchanges.size { exchanges[later].reply?.code == 354 }
+    exchange.reply is none
+      or any later in at..exchanges.size { exchanges[later].reply?.code == 354 }
   }
 }
 
