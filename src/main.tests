@@ -235,3 +235,45 @@ test "with no 354, a wrong reply to QUIT costs every reply" with scenarios {
     expect read_file("out/message-001.eml") == "hi\r\n"
   })
 }
+
+test "a recipient who comes with a name is listed by their address" with scenarios {
+  client = "EHLO pc|MAIL FROM:Web Shop <shop@x> SIZE=4|RCPT TO:Ann Lee <lee@x>|"
+    + `RCPT TO:Ann Wu <wu@x>|RCPT TO:"Bo <b>" <bo@x> NOTIFY=NEVER|RCPT TO:<Cy Ho <cy@x>>|`
+    + "RCPT TO:Ed<ed@x>|DATA|hi|.|QUIT"
+  server = "{ehlo_replies}|250 ok|250 ok|550 no such user|250 ok|250 ok|250 ok|"
+    + "354 go|250 queued|221 bye"
+  table = """
+    Message 1 from <shop@x>: message-001.eml, 4 bytes
+      RECIPIENT  OUTCOME    STAGE    REPLY
+      <lee@x>    accepted   message  250 queued
+      <wu@x>     refused    address  550 no such user
+      <bo@x>     accepted   message  250 queued
+      <cy@x>     accepted   message  250 queued
+      <ed@x>     accepted   message  250 queued
+      Accepted for 4 of 5 recipients, 1 refused.
+
+    """
+  with_session(client, server, () => {
+    expect run_command("c s out") == CommandResult { stdout: offered + table }
+    expect read_file("out/message-001.eml") == "hi\r\n"
+  })
+}
+
+test "brackets in a parameter or in quotes don't mark the address" with scenarios {
+  client = "EHLO pc|MAIL FROM:me@x AUTH=<>|RCPT TO:di@x ORCPT=rfc822;<old@x>|"
+    + `RCPT TO:<"a<b>"@x>|RCPT TO:<prvs=1=flo@x>|DATA|hi|.|QUIT`
+  server = "{ehlo_replies}|250 ok|250 ok|250 ok|250 ok|354 go|250 queued|221 bye"
+  table = """
+    Message 1 from <me@x>: message-001.eml, 4 bytes
+      RECIPIENT       OUTCOME    STAGE    REPLY
+      <di@x>          accepted   message  250 queued
+      <"a<b>"@x>      accepted   message  250 queued
+      <prvs=1=flo@x>  accepted   message  250 queued
+      Accepted for 3 of 3 recipients.
+
+    """
+  with_session(client, server, () => {
+    expect run_command("c s out") == CommandResult { stdout: offered + table }
+    expect read_file("out/message-001.eml") == "hi\r\n"
+  })
+}
