@@ -55,3 +55,54 @@ test "an address comes out whole, however its command is spelled" (name: List<Sy
   expect parse("RCPT {keyword.replace("KEY", "TO")}{path}") == :recipient(address)
   expect parse("MAIL {keyword.replace("KEY", "from")}{path}") == :mail(address)
 }
+
+table NameWord | text: Str {
+  plain        | "Ann"
+  accented     | "Jörg"
+  mailbox      | "old@x"
+  opening      | "<3"
+  bracketed    | `"Bo <b>"`
+  closing      | `"a> b"`
+  assignment   | `"Bo x=y"`
+  escaped      | `"a\" <b>"`
+  backslash    | `"a\\"`
+}
+
+table Mailbox | text: Str {
+  plain       | "ann@x.org"
+  empty       | ""
+  tagged      | "prvs=1=flo@x"
+  routed      | "@hop:ann@x"
+  bracketed   | `"a<b>"@x`
+  spaced      | `"a b=c"@x`
+}
+
+table Parameter | text: Str {
+  size          | "SIZE=9"
+  flag          | "SMTPUTF8"
+  nobody        | "AUTH=<>"
+  original      | "ORCPT=rfc822;<old@x>"
+  private       | "x-2=<a"
+  quoted        | `X="a <b>"`
+}
+
+fn expect_address(path: Str, address: Str) {
+  expect parse("RCPT TO:{path}\r\n") == :recipient(address)
+  expect parse("MAIL FROM: {path}") == :mail(address)
+}
+
+test "an address comes out whole, whatever name or parameters come with it" (
+  words: List<NameWord>,
+  mailbox: Mailbox,
+  parameters: List<Parameter>,
+) {
+  blank = each(" ", "\t")
+  name = words.map(word => Text(word.text)).join(blank) + each("", blank)
+  path = each("{name}<{mailbox.text}>", "<{name}<{mailbox.text}>>")
+  expect_address(path + parameters.map(it => "{blank}{it.text}").join(""), mailbox.text)
+}
+
+test "so does one with no brackets of its own" (mailbox: Mailbox, parameters: List<Parameter>) {
+  if mailbox == :empty { return }
+  expect_address(mailbox.text + parameters.map(it => " {it.text}").join(""), mailbox.text)
+}
