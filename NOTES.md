@@ -39,6 +39,7 @@
 6. None of my files is overwritten.
 7. If QUIT is answered with anything but 221 or 421, nobody is shown as accepted on the strength of a
    reply after the last 354.
+8. A recipient is listed by their whole address, whatever name or parameters came with it.
 
 ## Other rules
 Outcomes
@@ -58,6 +59,11 @@ Reading
 - The client's file has to start with a command. The server's greeting and its reply to QUIT may be
   missing. A failure at the top of the server's file is its greeting if the client starts with EHLO,
   HELO or QUIT, unless its code is 500 to 504.
+- The address of a MAIL or a RCPT stands between the first `>` and the last `<` before it. Brackets
+  don't count inside a pair of double quotes, or in a parameter. That's any word after the first
+  that starts with letters, digits or hyphens and then `=`, counting words from after FROM: or TO:.
+  With no such brackets, the address runs up to the first space outside quotes, or if it opens with
+  `<`, from there to any `>`.
 - A last reply that lacks its line end is used, with a warning unless it's a 221.
 - A pair of files holds one session, so nothing after QUIT is read.
 - Reading stops at STARTTLS, unless it was refused or readable commands follow.

@@ -98,12 +98,51 @@ fn strip_keyword(text: Str, keyword: Str) -> Str? {
 
 const keyword_ends = ascii_set(" \t:<")
 
-// Takes the address out of an argument such as "TO:<ann@example.org> NOTIFY=NEVER".
+// Takes the address out of an argument such as "TO:Ann <ann@example.org> NOTIFY=NEVER".
 fn address_in(argument: Str, keyword: Str) -> Text {
   end = argument.find_in(keyword_ends) else argument.size
   rest = if argument[..end].equals_no_case_ascii(keyword) { argument[end..] } else { argument }
   path = rest.trim().trim_prefix(":").trim()
+  if in_brackets(path) is some(address) { return address }
   if path.strip_prefix("<") is some(inside) { up_to(inside, '>') } else { up_to(path, ' ') }
+}
+
+// Returns what stands between the first ">" and the last "<" before it. Brackets don't count in
+// quotes or in a parameter, and the first word is never a parameter.
+fn in_brackets(path: Str) -> Str? {
+  var start: Size? = none, quotes_end = 0, is_escaped = false, is_parameter = false
+  for at, byte in path.bytes {
+    if at < quotes_end { continue }
+    match byte {
+      '"' if not is_escaped => quotes_end = at + quoted_size(path.bytes[at..])
+      ' ' | '\t' => is_parameter = starts_with_parameter(path.bytes[at + 1..])
+      '<' if not is_parameter => start = at + 1
+      '>' if not is_parameter => return path[(try start)..at]
+      else => {}
+    }
+
+    is_escaped = byte == '\\' and not is_escaped
+  }
+
+  none
+}
+
+// Counts the bytes from an opening quote to its closing one. A quote that has none hides nothing.
+fn quoted_size(text: [u8]) -> Size {
+  var is_escaped = false
+  for at in 1..text.size {
+    if text[at] == '"' and not is_escaped { return at + 1 }
+    is_escaped = text[at] == '\\' and not is_escaped
+  }
+
+  1
+}
+
+const keyword_bytes = ascii_set_where(byte => byte.is_letter() or byte.is_digit() or byte == '-')
+
+fn starts_with_parameter(text: [u8]) -> Bool {
+  end = text.skip(0, keyword_bytes)
+  end > 0 and text.get(end) == '='
 }
 
 // Returns what comes before the first `end` that isn't inside a quoted name.

@@ -106,3 +106,16 @@ test "so does one with no brackets of its own" (mailbox: Mailbox, parameters: Li
   if mailbox == :empty { return }
   expect_address(mailbox.text + parameters.map(it => " {it.text}").join(""), mailbox.text)
 }
+
+test "only a later word that starts with a keyword and = is a parameter" {
+  expect_address(each("a=b<ann@x>", "Ann =<ann@x>", "Ann a.b=<ann@x>", "A x=y <ann@x>"), "ann@x")
+}
+
+test "a quote that's escaped or never closed hides no brackets" {
+  expect_address(each(`Ann 5" <ann@x>`, `"Ann\" <ann@x>`, `Ann \"<ann@x> X="`), "ann@x")
+}
+
+test "with no pair of brackets, the address is the first word, or follows an opening bracket" {
+  expect_address(each("ann@x Lee", "ann@x <3", "ann@x > <bo@x>", "<ann@x"), "ann@x")
+  expect_address("<ann@x SIZE=9>", "ann@x SIZE=9")
+}

@@ -67,3 +67,17 @@ awk 'BEGIN {
 }' > server
 timeout 60 "$PROGRAM" client server offered > table
 test "$(wc -c < offered/message-001.partial)" -eq 300000
+
+# Names of a million words, brackets and escaped quotes, each of which starts a look ahead.
+awk 'BEGIN {
+  split("a |<|\\\"|\"a\" ", pieces, "|")
+  for (n = 1; n <= 4; n++) {
+    printf "RCPT TO:%s", n == 3 ? "\"" : ""
+    for (i = 0; i < 1000000; i++) printf "%s", pieces[n]
+    printf "<a@x>\r\n"
+  }
+  printf "QUIT\r\n"
+}' > client
+printf '%s\r\n' 550 550 550 550 221 > server
+timeout 60 "$PROGRAM" client server named > table
+test "$(grep -c '^  <a@x> ' table)" = 4
