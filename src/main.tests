@@ -277,3 +277,38 @@ test "brackets in a parameter or in quotes don't mark the address" with scenario
     expect read_file("out/message-001.eml") == "hi\r\n"
   })
 }
+
+test "a message that's queued after a refused chunk may have been delivered" with scenarios {
+  client = "EHLO pc|MAIL FROM:<me@x>|BDAT 4|hi|RCPT TO:<a@x>|BDAT 4 LAST|yo|QUIT"
+  server = "{ehlo_replies}|250 ok|503 no recipients|250 ok|250 queued|221 bye"
+  table = """
+    Message 1 from <me@x>: message-001.eml, 8 bytes
+      RECIPIENT  OUTCOME    STAGE    REPLY
+      <a@x>      refused    message  503 no recipients
+      Accepted for 0 of 1 recipient, 1 refused.
+
+    """
+  warning = "smtp-unpack: c:6: "
+    + "this last chunk was accepted after a failed one, so the message may have been delivered\n"
+  with_session(client, server, () => {
+    expect run_command("c s out")
+      == CommandResult { exit_code: 1, stdout: offered + table, stderr: warning }
+    expect read_file("out/message-001.eml") == "hi\r\nyo\r\n"
+  })
+}
+
+test "one whose last chunk fails too gets no warning" with scenarios {
+  client = "EHLO pc|MAIL FROM:<me@x>|RCPT TO:<a@x>|BDAT 4|hi|BDAT 4 LAST|yo|QUIT"
+  server = "{ehlo_replies}|250 ok|250 ok|452 disk full|503 bad sequence|221 bye"
+  table = """
+    Message 1 from <me@x>: message-001.eml, 8 bytes
+      RECIPIENT  OUTCOME    STAGE    REPLY
+      <a@x>      deferred   message  452 disk full
+      Accepted for 0 of 1 recipient, 1 deferred.
+
+    """
+  with_session(client, server, () => {
+    expect run_command("c s out") == CommandResult { stdout: offered + table }
+    expect read_file("out/message-001.eml") == "hi\r\nyo\r\n"
+  })
+}
