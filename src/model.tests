@@ -85,6 +85,7 @@ data Plan {
   lingers: Bool,     // Whether other commands come before the restart.
   restart: Restart,  // What follows a message that wasn't accepted.
   is_multiline: Bool,
+  is_lenient: Bool,  // Whether the server goes on taking chunks after one has failed.
 }
 
 // How the server answers the first EHLO. After a refusal, the client falls back to HELO.
@@ -128,9 +129,11 @@ type Play {
   offers: List<Text> = [],
   rows: List<Row> = [],
   saved: List<Saved> = [],
+  doubts: List<Int> = [],  // The line of each last chunk that was accepted after a failed one.
   pauses: List<Pause> = [],
   is_in_transaction: Bool = false,
   is_multiline: Bool = false,
+  is_lenient: Bool = false,
   hang_up_at: Int? = none,  // Which of the server's replies is a 421, and its last.
   notice: Said? = none,     // That 421, once it's been sent.
 }
@@ -185,6 +188,7 @@ fn play(script: Script, hang_up_at: Int? = none) -> Play {
 
   for at, plan in script.plans {
     played.is_multiline = plan.is_multiline
+    played.is_lenient = plan.is_lenient
     played.step_aside(plan.before)
     played.send(at + 1, plan)
   }
@@ -290,7 +294,7 @@ fn Play.send_chunks(
   for chunk in chunks {
     bytes = message[sent..].first_items(chunk.size)
     sent += bytes.size
-    code = if failed is none { chunk.answer.code_if_yes(250) } else { 503 }
+    code = if failed is none or @is_lenient { chunk.answer.code_if_yes(250) } else { 503 }
     said = @say("BDAT {bytes.size}", code, then: bytes)
     if failed is none and not said.is_success() { failed = said }
   }
@@ -303,9 +307,11 @@ fn Play.send_chunks(
     return failed?.settles("message") else Fate { outcome: "abandoned", stage: "message" }
   }
 
-  code = if failed is none { answer.code_if_yes(250) } else { 503 }
+  code = if failed is none or @is_lenient { answer.code_if_yes(250) } else { 503 }
+  line = 1 + @client.count(byte => byte == '\n')
   @is_in_transaction = false
   to_last = @say("BDAT {message.size - sent} LAST", code, then: message[sent..])
+  if failed is not none and to_last.is_success() { @doubts.push(line) }
   @saved.push(Saved { number, bytes: message, is_finished: true })
   (failed else to_last).settles("message")
 }
@@ -314,10 +320,13 @@ data Found {
   offers: List<Text> = [],
   rows: List<Row> = [],
   saved: List<Saved> = [],
-  warnings: List<problems.Kind> = [],
+  doubts: List<Int> = [],  // The lines of the warnings that mail may have been delivered.
+  warnings: List<problems.Kind> = [],  // All the others, which a sound session never gets.
 }
 
-fn Play.truth(self) -> Found { Found { offers: @offers, rows: @rows, saved: @saved } }
+fn Play.truth(self) -> Found {
+  Found { offers: @offers, rows: @rows, saved: @saved, doubts: @doubts }
+}
 
 fn fate_in(verdict: outcomes.Verdict) -> Fate {
   reply = verdict.reply.map(it => Text("{it.code} {it.texts().join(" ")}".trim())) else "-"
@@ -327,9 +336,13 @@ fn fate_in(verdict: outcomes.Verdict) -> Fate {
 fn unpack(client: [u8], server: [u8]) -> Found {
   parsed = session.read_session(client, server)
   all = transactions.group(parsed.exchanges)
-  var found = Found {
-    offers: parsed.offers().map(offer => offer.entries.join(" ")),
-    warnings: warnings.about(client, parsed, all).map(it => it.kind),
+  var found = Found { offers: parsed.offers().map(offer => offer.entries.join(" ")) }
+  for problem in warnings.about(client, parsed, all) {
+    if problem.kind.message().contains("may have been delivered") {
+      found.doubts.push(problem.line)
+    } else {
+      found.warnings.push(problem.kind)
+    }
   }
 
   for at, transaction in all {
@@ -355,6 +368,7 @@ fn expect_nothing_false(found: Found, played: Play) {
     offer == real or (found.warnings.has(:cut_reply) and real.starts_with(offer))
   }))
 
+  expect found.doubts.all(line => played.doubts.has(line))
   expect found.rows.size <= played.rows.size
   for at, row in found.rows {
     real = played.rows[at]
@@ -406,7 +420,9 @@ test "prints those outcomes and saves those messages" (
     write_file("c", played.client)
     write_file("s", played.server())
     result = run_command("c s out")
-    expect result.exit_code == 0 and result.stderr == ""
+    expect result.exit_code == if played.doubts == [] { 0 } else { 1 }
+    expect result.stderr.lines().map(line => Text(line.cut_text(": this last chunk").0))
+      == played.doubts.map(line => "smtp-unpack: c:{line}")
     table_rows = result.stdout.lines().filter(line => line.starts_with("  <"))
     expect table_rows.map(line => line.words().list().join(" ")) == played.rows.map(
       row => "<{row.address}> {row.fate.outcome} {row.fate.stage} {row.fate.reply}"

@@ -1,9 +1,17 @@
 // Collects the reasons not to trust that two files tell the whole story.
+import ./outcomes { has_class, has_failed }
 import ./problems { Problem }
 import ./session { Exchange, Session }
 import ./transactions { Transaction }
 
 pub fn about(client: [u8], found: Session, all: [Transaction]) -> List<Problem> {
+  // A message that the server took in the end is never shown as failed without a warning.
+  claim every transaction in all {
+    every at in transaction.start..transaction.end {
+      if is_taken_after_failure(found.exchanges, transaction.start, at) { not result.is_empty() }
+    }
+  }
+
   var problems = found.problems + carried_over(client, found.exchanges, all)
 
   // If the two files end together, nothing is left over in either to show that they were cut short.
@@ -52,4 +60,14 @@ fn clears_recipients(exchange: Exchange) -> Bool {
     :chunk(_, true) | :command(:mail(_) | :hello(_) | :start_tls | :reset) => not has_failed
     else => false
   }
+}
+
+// Whether the exchange `at` is a last chunk that got a 2xx, after a chunk since `start` had failed.
+pub spec fn is_taken_after_failure(exchanges: [Exchange], start: Int, at: Int) -> Bool {
+  0 <= start <= at < exchanges.size
+    and exchanges[at].sent is :chunk(_, true)
+    and has_class(exchanges[at].reply, 2)
+    and any earlier in exchanges[start..at] {
+      earlier.sent is :chunk(_, _) and has_failed(earlier.reply)
+    }
 }
