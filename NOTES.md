@@ -40,13 +40,16 @@
 7. If QUIT is answered with anything but 221 or 421, nobody is shown as accepted on the strength of a
    reply after the last 354.
 8. A recipient is listed by their whole address, whatever name or parameters came with it.
+9. If the server accepted a message's last chunk after refusing an earlier one, I'm warned.
 
 ## Other rules
 Outcomes
 - The first digit of a reply decides, so "552 too many recipients" is refused, though some clients
   would try again.
 - If MAIL failed, its reply decides for each recipient whose address wasn't accepted.
-- If several chunks failed, the first decides.
+- If several chunks failed, the first decides. It does even if the last chunk gets a 2xx, but a
+  warning at that BDAT's line then says that the message may have been delivered. So it does if that
+  chunk is cut short in the client's file.
 - A refused DATA decides for the recipients named before it, unless a message is sent after all.
 - A 421 that ends the server's file answers every command that's left, and defers the recipients of
   an unfinished message.

@@ -338,7 +338,7 @@ fn unpack(client: [u8], server: [u8]) -> Found {
   all = transactions.group(parsed.exchanges)
   var found = Found { offers: parsed.offers().map(offer => offer.entries.join(" ")) }
   for problem in warnings.about(client, parsed, all) {
-    if problem.kind.message().contains("may have been delivered") {
+    if problem.kind == :maybe_delivered {
       found.doubts.push(problem.line)
     } else {
       found.warnings.push(problem.kind)

@@ -1,4 +1,5 @@
 // Collects the reasons not to trust that two files tell the whole story.
+import ./commands
 import ./outcomes { has_class, has_failed }
 import ./problems { Problem }
 import ./session { Exchange, Session }
@@ -8,11 +9,17 @@ pub fn about(client: [u8], found: Session, all: [Transaction]) -> List<Problem> 
   // A message that the server took in the end is never shown as failed without a warning.
   claim every transaction in all {
     every at in transaction.start..transaction.end {
-      if is_taken_after_failure(found.exchanges, transaction.start, at) { not result.is_empty() }
+      if is_taken_after_failure(found.exchanges, transaction.start, at) {
+        any problem in result {
+          is_at(problem, :maybe_delivered, client, found.exchanges[at].start)
+        }
+      }
     }
   }
 
-  var problems = found.problems + carried_over(client, found.exchanges, all)
+  var problems = found.problems
+    + problems_at(:carried_over, client, carried_over(found.exchanges, all))
+    + problems_at(:maybe_delivered, client, taken_after_failure(client, found.exchanges, all))
 
   // If the two files end together, nothing is left over in either to show that they were cut short.
   if found.problems.is_empty() and all.last() is some(last) and last.is_open() {
@@ -23,11 +30,28 @@ pub fn about(client: [u8], found: Session, all: [Transaction]) -> List<Problem> 
   problems
 }
 
+// Makes a warning for each of these positions in the client's file, which have to be in order.
+fn problems_at(kind: problems.Kind, client: [u8], starts: [Size]) -> List<Problem> {
+  claim result.size == starts.size
+  claim every at, start in starts { is_at(result[at], kind, client, start) }
+
+  var problems = List<Problem>(), counted = 0, line: Size = 1
+  for start in starts {
+    invariant 0 <= counted <= client.size
+      and line == 1 + client[..counted].count(byte => byte == '\n')
+
+    line += client[counted..start].count(byte => byte == '\n')
+    counted = start
+    problems.push(Problem { kind, side: :client, line })
+  }
+
+  problems
+}
+
 // A transaction may be ended by a command that failed, such as a last chunk, while the server keeps
 // its recipients. This finds each message that was then accepted with no fresh start in between.
-fn carried_over(client: [u8], exchanges: [Exchange], all: [Transaction]) -> List<Problem> {
-  var problems = List<Problem>(), holds_recipient = false
-  var scanned = 0, counted = 0, line: Size = 1
+fn carried_over(exchanges: [Exchange], all: [Transaction]) -> List<Size> {
+  var starts = List<Size>(), holds_recipient = false, scanned = 0
   for transaction in all {
     var holds_earlier = holds_recipient
     for exchange in exchanges[scanned..transaction.end] {
@@ -35,9 +59,7 @@ fn carried_over(client: [u8], exchanges: [Exchange], all: [Transaction]) -> List
       if holds_earlier
           and is_success
           and exchange.sent is :chunk(_, true) | :dotted_message(_, true) {
-        line += client[counted..exchange.start].count(byte => byte == '\n')
-        counted = exchange.start
-        problems.push(Problem { kind: :carried_over, side: :client, line })
+        starts.push(exchange.start)
       }
 
       if is_success and exchange.sent is :command(:recipient(_)) { holds_recipient = true }
@@ -50,7 +72,7 @@ fn carried_over(client: [u8], exchanges: [Exchange], all: [Transaction]) -> List
     scanned = transaction.end
   }
 
-  problems
+  starts
 }
 
 fn clears_recipients(exchange: Exchange) -> Bool {
@@ -60,6 +82,48 @@ fn clears_recipients(exchange: Exchange) -> Bool {
     :chunk(_, true) | :command(:mail(_) | :hello(_) | :start_tls | :reset) => not has_failed
     else => false
   }
+}
+
+// A failed chunk fails its message (RFC 3030), but a server may queue it all the same. This finds
+// each last chunk that was accepted after an earlier one of its message had failed.
+fn taken_after_failure(client: [u8], exchanges: [Exchange], all: [Transaction]) -> List<Size> {
+  claim every transaction in all {
+    every at in transaction.start..transaction.end {
+      if is_taken_after_failure(exchanges, transaction.start, at) {
+        result.has(exchanges[at].start)
+      }
+    }
+  }
+
+  var starts = List<Size>()
+  for transaction in all {
+    var has_failed_chunk = false
+    for at in transaction.start..transaction.end {
+      exchange = exchanges[at]
+      if exchange.sent is not :chunk(_, _) { continue }
+      reply = exchange.reply else continue
+      if reply.is_failure() { has_failed_chunk = true }
+      if has_failed_chunk and reply.is_success() and is_last_chunk(client, exchange) {
+        starts.push(exchange.start)
+      }
+    }
+  }
+
+  starts
+}
+
+// One that's cut short in the client's file doesn't finish its message, so only its BDAT tells.
+fn is_last_chunk(client: [u8], exchange: Exchange) -> Bool {
+  if exchange.sent is :chunk(_, true) { return true }
+  command = commands.parse(commands.first_line(client[exchange.start..]))
+  command is :start_chunk(some(chunk)) and chunk.is_last
+}
+
+pub spec fn is_at(problem: Problem, kind: problems.Kind, client: [u8], start: Int) -> Bool {
+  problem.kind == kind
+    and problem.side == :client
+    and 0 <= start <= client.size
+    and problem.line == 1 + client[..start].count(byte => byte == '\n')
 }
 
 // Whether the exchange `at` is a last chunk that got a 2xx, after a chunk since `start` had failed.

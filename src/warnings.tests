@@ -74,3 +74,19 @@ test "a fresh start leaves no such doubt" (has_mail: Bool, detours: List<Detour>
   (client, server) = with_detours(has_mail, detours, each("RSET", "EHLO pc", "MAIL FROM:<z>"))
   expect warnings(client, server) == []
 }
+
+test "a last chunk that's accepted after any failed one is reported, even with no recipient" {
+  expect warnings("BDAT 4|hi|BDAT 0|NOOP|BDAT 0 LAST", "{each(421, 452, 554)}|250|250|251")
+    == ["maybe_delivered at client 5"]
+}
+
+test "so is one that's cut short in the client's file" {
+  expect warnings("BDAT 4|hi|BDAT 9 LAST|yo", "452|250{each("", "|421")}")
+    == ["cut_message at client 3", "maybe_delivered at client 3"]
+  expect warnings("BDAT 4|hi|BDAT 9|yo", "452|250") == ["cut_message at client 3"]
+}
+
+test "another message's failed chunk, or another command's failure, is no reason to warn" {
+  expect warnings("BDAT 4|hi|{each("RSET", "MAIL FROM:<y>")}|BDAT 0 LAST", "452|250|250") == []
+  expect warnings("BDAT 4|hi|RCPT TO:<a>|BDAT 0 LAST", "250|550|250") == []
+}

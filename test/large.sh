@@ -81,3 +81,15 @@ awk 'BEGIN {
 printf '%s\r\n' 550 550 550 550 221 > server
 timeout 60 "$PROGRAM" client server named > table
 test "$(grep -c '^  <a@x> ' table)" = 4
+
+# A message whose last chunk is accepted after a million others, the first of which was refused.
+awk 'BEGIN {
+  printf "RCPT TO:<a>\r\n"
+  for (i = 0; i < 1000000; i++) printf "BDAT 1\r\n."
+  printf "BDAT 0 LAST\r\n"
+}' > client
+awk 'BEGIN { printf "250\r\n452\r\n"; for (i = 0; i < 1000000; i++) printf "250\r\n" }' > server
+code=0
+timeout 60 "$PROGRAM" client server queued > table 2> errors || code=$?
+test "$code" = 1
+grep -q 'client:1000002: .* may have been delivered' errors
