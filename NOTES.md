@@ -67,6 +67,8 @@ Reading
   that starts with letters, digits or hyphens and then `=`, counting words from after FROM: or TO:.
   With no such brackets, the address runs up to the first space outside quotes, or if it opens with
   `<`, from there to any `>`.
+- A blank line between commands takes a reply only if that reply is 500 to 502. Any other belongs to
+  the next command.
 - A last reply that lacks its line end is used, with a warning unless it's a 221.
 - A pair of files holds one session, so nothing after QUIT is read.
 - Reading stops at STARTTLS, unless it was refused or readable commands follow.

@@ -312,3 +312,20 @@ test "one whose last chunk fails too gets no warning" with scenarios {
     expect read_file("out/message-001.eml") == "hi\r\nyo\r\n"
   })
 }
+
+test "a blank line doesn't take the next recipient's refusal" with scenarios {
+  client = "EHLO pc|MAIL FROM:<me@x>||RCPT TO:<a@x>|RCPT TO:<b@x>|DATA|hi|.|QUIT"
+  server = "{ehlo_replies}|250 ok|550 no such user|250 ok|354 go|250 queued|221 bye"
+  table = """
+    Message 1 from <me@x>: message-001.eml, 4 bytes
+      RECIPIENT  OUTCOME    STAGE    REPLY
+      <a@x>      refused    address  550 no such user
+      <b@x>      accepted   message  250 queued
+      Accepted for 1 of 2 recipients, 1 refused.
+
+    """
+  with_session(client, server, () => {
+    expect run_command("c s out") == CommandResult { stdout: offered + table }
+    expect read_file("out/message-001.eml") == "hi\r\n"
+  })
+}

@@ -180,6 +180,10 @@ fn Reader.read_blank_line(edit self) {
   proved require @has_read(:command(:unrecognized)) and is_blank(@client, @started_at, @at)
   claim @is_between_commands()
 
+  // Any other reply is left for the next command, since a 503 or a 550 may well be a recipient's.
+  claim (@session.exchanges.size > (old @session).exchanges.size)
+    == ((old self).peek_reply() is some(reply) and reply.code is 500 | 501 | 502)
+
   if @peek_reply()?.code is some(500..=502) { _ = @exchange(:command(:unrecognized)) }
 }
 

@@ -63,6 +63,16 @@ test "a blank line has a reply only if the server complained" {
   expect pairs("NOOP||RSET", "220|250|500|250") == "other 250, unrecognized 500, reset 250"
 }
 
+test "a blank line takes no reply but 500 to 502 from the next recipient" {
+  code = each(400..=599)
+  expect pairs("NOOP||RCPT TO:<a>", "250|{code}|250")
+    == if code is 500 | 501 | 502 {
+      "other 250, unrecognized {code}, a 250"
+    } else {
+      "other 250, a {code}, spare_reply at server 3"
+    }
+}
+
 test "an unrecognized line counts as a command only if it was answered" {
   expect pairs("NOOP|oops|RSET", "220|250|500|250") == "other 250, unrecognized 500, reset 250"
   expect pairs("NOOP|oops|RCPT TO:<a>", "220|250")
