@@ -1,31 +1,9 @@
 # Notes
 
 ## Open questions
-- **How is a conversation saved?** The spec doesn't say. The program takes two files, one for each
-  direction, with the bytes as they were sent, which is what `tcpflow` writes.
-- **What about a recipient who was neither accepted, deferred nor refused?** Calling them one of
-  those would mislead, so there are two more outcomes, `abandoned` and `unknown`.
-- **What about a leading dot that isn't doubled?** It's removed too, as RFC 5321 (4.5.2) tells the
-  server to, so the file holds what the server stored.
-- **What about a DATA that gets a 354 straight after a refused DATA?** The same bytes come from a
-  message whose first line is `DATA`, if the server's file has a reply too many, and then a refused
-  recipient would look accepted. So the replies since the previous 354 aren't used, and a warning
-  names the line, which is left out of the message. The price is that a client which really did try
-  again at once gets `unknown` too.
-- **Is a session without QUIT cut short?** Only if the files end in the middle of a transaction.
-  Between two transactions they count as whole, since many clients hang up without QUIT.
-- **Who got a message that was accepted with no fresh start?** After chunks, a refused last chunk or
-  a refused MAIL, the server may have kept the earlier recipients. They keep the outcome of their own
-  try, and a warning says that the message may have gone to them too. The alternative is to call them
-  accepted, which is wrong if the server had dropped them.
-- **Should a left-over command or reply make the outcomes `unknown`?** With no 221, a lost or added
-  reply looks like a file that's merely cut short. The outcomes are shown with a warning, so a refused
-  recipient can look accepted. The alternative loses the latest outcomes of every cut session.
-- **Does a refused chunk decide for someone who's named after it?** It does, even if the last chunk is
-  accepted, since RFC 3030 says that the transaction has failed. The alternative is `unknown`.
-- **Should a message be saved if its end is in doubt?** It is, with a warning, so it may hold later
-  commands, even AUTH's. That takes a count that's too large, a lost lone dot, or an unknown command
-  after a refused DATA. The alternative is to lose its text.
+- **What about a name that has an unquoted `>`?** The first `>` ends the address, as the rule below
+  says, so `Ann <Sales> <ann@x>` is listed as `<Sales>`, and `Ann -> Lee <lee@x>` as `<Ann>`. That
+  falls short of rule 8. The alternative is to prefer the last pair of brackets.
 
 ## Rules that must always hold
 1. Nobody is shown as accepted unless the server accepted both their address and the finished
@@ -44,20 +22,27 @@
 
 ## Other rules
 Outcomes
+- A recipient who was neither accepted, deferred nor refused is `abandoned` or `unknown`.
 - The first digit of a reply decides, so "552 too many recipients" is refused, though some clients
   would try again.
 - If MAIL failed, its reply decides for each recipient whose address wasn't accepted.
-- If several chunks failed, the first decides. It does even if the last chunk gets a 2xx, but a
-  warning at that BDAT's line then says that the message may have been delivered. So it does if that
-  chunk is cut short in the client's file.
+- The first chunk that failed decides, even for someone who's named after it (RFC 3030). If the last
+  chunk then gets a 2xx, a warning at its BDAT says that the message may have been delivered, even
+  if that chunk is cut short in the client's file.
 - A refused DATA decides for the recipients named before it, unless a message is sent after all.
 - A 421 that ends the server's file answers every command that's left, and defers the recipients of
   an unfinished message.
 - RSET, EHLO, HELO, STARTTLS and a new MAIL end a transaction, unless they're refused with anything
   but 421. A refused MAIL does end one that has no accepted MAIL. After a chunk or a refused DATA it
   ends any, unless its code is 503.
+- If a message is accepted with no fresh start after chunks, a refused last chunk or a refused MAIL,
+  the earlier recipients keep the outcome of their own try. A warning says that the message may have
+  gone to them too.
 
 Reading
+- A session is two files, one for each direction, with the bytes as they were sent.
+- A session without QUIT is cut short only if the files end in the middle of a transaction.
+- A leading dot that isn't doubled is removed too, as RFC 5321 (4.5.2) tells the server to.
 - Only CR LF, a dot and CR LF end a message. LF does instead if the client's file has no CR LF at all.
 - The client's file has to start with a command. The server's greeting and its reply to QUIT may be
   missing. A failure at the top of the server's file is its greeting if the client starts with EHLO,
@@ -85,8 +70,11 @@ When the two sides disagree
   dropped, and so is every later one. The messages are still extracted. Any reply to QUIT but 221 or
   421 is such a reply, and its warning names QUIT.
 - A reply that was lost or added doesn't always cause such a mismatch, if the session lacks the 221
-  that answers QUIT. The outcomes are then shown as matched, with a warning if a command or a reply
-  is left over.
+  that answers QUIT. The file may merely be cut short, so the outcomes are then shown as matched,
+  with a warning if a command or a reply is left over. A refused recipient can then look accepted.
+- A DATA that gets a 354 straight after a refused DATA may be a message's first line, after a reply
+  too many. The replies since the previous 354 aren't used, even if the client really did try again,
+  and a warning names the line, which is left out of the message.
 - Damage that leaves the bytes of an ordinary session can't be seen at all, and the outcomes may then
   be wrong with no warning. Examples are a lost reply with an added one, a lost reply in a session
   that ends with a 421, and a lost reply before a DATA that's tried again at once, which looks like a
@@ -102,6 +90,9 @@ When the two sides disagree
 
 Output
 - Transactions are numbered in order, so one that has no message leaves a gap in the files' numbers.
+- A message whose end is in doubt is saved, with a warning, so it may hold later commands, even
+  AUTH's. That takes a count that's too large, a lost lone dot, or an unknown command after a refused
+  DATA.
 - Only their owner can read the saved messages.
 - A run that's killed may leave a hidden file that ends in `.saving~`, so the folder isn't empty.
 - Control characters and invalid UTF-8 in the table are shown as U+FFFD.
