@@ -28,7 +28,7 @@ Outcomes
 - If MAIL failed, its reply decides for each recipient whose address wasn't accepted.
 - The first chunk that failed decides, even for someone who's named after it (RFC 3030). If the last
   chunk then gets a 2xx, a warning at its BDAT says that the message may have been delivered, even
-  if that chunk is cut short in the client's file.
+  if that chunk is cut short in the client's file. Replies that were dropped count for neither.
 - A refused DATA decides for the recipients named before it, unless a message is sent after all.
 - A 421 that ends the server's file answers every command that's left, and defers the recipients of
   an unfinished message.

@@ -366,7 +366,7 @@ fn Reader.read_quit(edit self) {
   proved require @has_read(:command(:quit))
   claim @is_between_commands()
 
-  // After any other goodbye there's a warning, and no reply since the last 354 is kept.
+  // Any reply but a 221 or a 421 brings a warning, and none since the last 354 is kept.
   claim if (old self).peek_reply() is some(reply) and reply.code is not 221 | 421 {
     not @session.problems.is_empty() and not @is_matching and keeps_only_sure(@session.exchanges)
   }

@@ -6,7 +6,7 @@ import ./session { Exchange, Session }
 import ./transactions { Transaction }
 
 pub fn about(client: [u8], found: Session, all: [Transaction]) -> List<Problem> {
-  // A message that the server took in the end is never shown as failed without a warning.
+  // A last chunk that's accepted after a failed one always gets a warning, at its BDAT's line.
   claim every transaction in all {
     every at in transaction.start..transaction.end {
       if is_taken_after_failure(found.exchanges, transaction.start, at) {
