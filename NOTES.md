@@ -1,9 +1,7 @@
 # Notes
 
 ## Open questions
-- **What about a name that has an unquoted `>`?** The first `>` ends the address, as the rule below
-  says, so `Ann <Sales> <ann@x>` is listed as `<Sales>`, and `Ann -> Lee <lee@x>` as `<Ann>`. That
-  falls short of rule 8. The alternative is to prefer the last pair of brackets.
+None.
 
 ## Rules that must always hold
 1. Nobody is shown as accepted unless the server accepted both their address and the finished
@@ -17,8 +15,15 @@
 6. None of my files is overwritten.
 7. If QUIT is answered with anything but 221 or 421, nobody is shown as accepted on the strength of a
    reply after the last 354.
-8. A recipient is listed by their whole address, whatever name or parameters came with it.
+8. A recipient is listed by their whole address, whatever name or parameters came with it. The limit
+   is that the first unquoted `>` ends an address, so `Ann <Sales> <ann@x>` is listed as `<Sales>`,
+   and `Ann -> Lee <lee@x>` as `<Ann>`.
 9. If the server accepted a message's last chunk after refusing an earlier one, I'm warned.
+10. Each session of a transcript gives the same rows and saved bytes as its two sides would as files,
+    whatever happened in the other sessions.
+11. No reply is used for another session's command, and no saved message holds another session's
+    lines.
+12. A skipped line never leaves a hole in a saved message.
 
 ## Other rules
 Outcomes
@@ -88,8 +93,29 @@ When the two sides disagree
 - After a message that was sent in spite of a refused DATA, or a chunk sent to a server that doesn't
   know BDAT, no later reply is used, since that server answered the text as commands.
 
+Transcripts
+- A marked line has any leading spaces, a mark, and then a space or its end. What was sent is the
+  rest, less one leading space for the client and all for the server, with CR LF for its line end.
+  A last line with no line end gets none.
+- A session begins at the first marked line, at the first after a line that starts with
+  `Connected to ` or `=== Connected to `, at a 220 that doesn't answer STARTTLS or XCLIENT, and at a
+  421 or a 554 if the marked line before it ended a 221 or a 421.
+- A 220 answers STARTTLS or XCLIENT only if that's the oldest command that's waiting for a reply. So
+  it begins a session after one that was refused or was a message's text, or if an earlier command's
+  reply is missing.
+- A session that's only a whole greeting, with or without a closing 421, has no messages and no
+  warning. A greeting is a 220, or any failure but 500 to 504. Any other session that two files would
+  refuse can't be read, and has a warning at its first line.
+- Unmarked lines outside a session are skipped. Within one, so is an empty line or one that starts
+  with `===` or `***`, unless it's inside a message. That's after the 354 or the BDAT and before the
+  lone dot or the chunk's end, or between two lines of a message that had no 354 yet.
+- Any other unmarked line within a session, even one of spaces, ends the reading of that session
+  with a warning. The lines after it still decide where the next session begins.
+- A warning about a message that has no lines is given at the last line that was read of its session.
+
 Output
 - Transactions are numbered in order, so one that has no message leaves a gap in the files' numbers.
+  The numbers run on through all the sessions of a transcript.
 - A message whose end is in doubt is saved, with a warning, so it may hold later commands, even
   AUTH's. That takes a count that's too large, a lost lone dot, or an unknown command after a refused
   DATA.
