@@ -101,8 +101,8 @@ Transcripts
   `Connected to ` or `=== Connected to `, at a 220 that doesn't answer STARTTLS or XCLIENT, and at a
   421 or a 554 if the marked line before it ended a 221 or a 421.
 - A 220 answers STARTTLS or XCLIENT only if that's the oldest command that's waiting for a reply. So
-  it begins a session after one that was refused or was a message's text, or if an earlier command's
-  reply is missing.
+  it begins a session after one that was refused or was a message's text, if an earlier command's
+  reply is missing, or if the last reply was a 221 or a 421.
 - A session that's only a whole greeting, with or without a closing 421, has no messages and no
   warning. A greeting is a 220, or any failure but 500 to 504. Any other session that two files would
   refuse can't be read, and has a warning at its first line.

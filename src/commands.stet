@@ -65,6 +65,9 @@ pub fn is_inconclusive(line: [u8]) -> Bool {
   is_command(line) and parse(line) is :other | :recipient(_) and split_verb(line).0 != "NOOP"
 }
 
+// Whether the server accepts this command with a 220, which is otherwise only a greeting.
+pub fn asks_for_greeting(line: [u8]) -> Bool { split_verb(line).0 is "STARTTLS" | "XCLIENT" }
+
 // Returns the first line that isn't blank.
 pub fn first_line(wire: [u8]) -> [u8] { wire.trim_start().cut('\n').0 }
 

@@ -26,9 +26,9 @@ pub data Replies {
   unreadable_line: Size?,
 }
 
-data ReplyLine { code: Code, is_last: Bool }
+pub data ReplyLine { code: Code, is_last: Bool }
 
-fn parse_line(line: [u8]) -> ReplyLine? {
+pub fn parse_line(line: [u8]) -> ReplyLine? {
   claim if result is some(parsed) {
     has_code(line, 0, parsed.code) and parsed.is_last == (line.get(3) != '-')
   }

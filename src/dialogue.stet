@@ -1,0 +1,129 @@
+// Follows one session of a transcript a line at a time, to tell where the next one begins.
+//
+// The reader in session.stet can't do this, since it looks ahead, and needs to know where both
+// sides end. No row and no saved byte is taken from here.
+import ./commands
+import ./problems { Side }
+import ./replies { Code, ReplyLine }
+
+// Something that the client has sent, and that's waiting for its reply.
+type Turn = blank_line | asks_for_greeting | other
+
+// What the client's next line is part of.
+type Stage =
+  | commands
+  | after_data     // Only the reply to DATA will tell.
+  | after_refusal  // DATA was refused, and no line has shown yet whether the client heeded that.
+  | dotted_message
+  | unwanted_message
+  | chunk(bytes_left: Int)
+
+pub type Dialogue {
+  stage: Stage = :commands,
+  unread: Deque<[u8]> = Deque(),  // The lines that were sent ahead of the reply to DATA.
+  waiting: Deque<Turn> = Deque(),
+  last_reply: ReplyLine? = none,  // The server's latest line, if that was part of a reply.
+  last_side: Side = :client,
+}
+
+pub fn Dialogue.new() -> Dialogue { Dialogue {} }
+
+// Whether this line is the start of another session's greeting.
+pub fn Dialogue.is_ended_by(self, side: Side, text: [u8]) -> Bool {
+  if side == :client { return false }
+  line = replies.parse_line(text) else return false
+  if @is_continued_by(line) { return false }
+  match line.code {
+    220 => not @awaits_greeting()
+    421 | 554 => @last_side == :server and @has_said_goodbye()
+    else => false
+  }
+}
+
+pub fn Dialogue.add(edit self, side: Side, text: [u8]) {
+  from text
+
+  match side {
+    :client => @unread.push_back(text)
+    :server => {
+      parsed = replies.parse_line(text)
+      if parsed is some(line) and not @is_continued_by(line) { @answer(line.code) }
+      @last_reply = parsed
+    }
+  }
+
+  @last_side = side
+  while @stage is not :after_data and @unread.pop_front() is some(line) { @read_line(line) }
+}
+
+fn Dialogue.is_continued_by(self, line: ReplyLine) -> Bool {
+  @last_reply == ReplyLine { code: line.code, is_last: false }
+}
+
+fn Dialogue.has_said_goodbye(self) -> Bool {
+  @last_reply is some(line) and line.is_last and line.code is 221 | 421
+}
+
+// What follows a challenge is a credential, however it's spelled, and even if it's blank.
+fn Dialogue.is_challenged(self) -> Bool { @last_reply?.code == 334 }
+
+fn Dialogue.awaits_greeting(self) -> Bool {
+  if @has_said_goodbye() or @is_challenged() { return false }
+  for turn in @waiting {
+    if turn != :blank_line { return turn == :asks_for_greeting }
+  }
+
+  false
+}
+
+fn Dialogue.answer(edit self, code: Code) {
+  // Only DATA gets a 354, so whatever replies were lost, the next one is the message's.
+  if code == 354 {
+    @waiting.clear()
+    @waiting.push_back(:other)
+    @stage = :dotted_message
+    return
+  }
+
+  if code is not 500..=502 and not @is_challenged() {
+    while @waiting.first() == :blank_line { _ = @waiting.pop_front() }
+  }
+
+  _ = @waiting.pop_front()
+  if @stage is :after_data and @waiting.is_empty() {
+    @stage = if code >= 400 { :after_refusal } else { :commands }
+  }
+}
+
+fn Dialogue.read_line(edit self, text: [u8]) {
+  if @stage is :after_refusal
+      and not text.trim().is_empty()
+      and not commands.is_inconclusive(text) {
+    @stage = if commands.is_command(text) { :commands } else { :unwanted_message }
+    if @stage is :unwanted_message { @waiting.clear() }
+  }
+
+  match @stage {
+    :commands | :after_refusal => @read_command(text)
+    :dotted_message | :unwanted_message => if text == ".".bytes { @stage = :commands }
+    :chunk(bytes_left) => {
+      size = text.size + "\r\n".size
+      @stage = if bytes_left > size { :chunk(bytes_left - size) } else { :commands }
+
+      // A chunk may end in the middle of a line, with the next command straight after it.
+      if bytes_left < text.size { @read_command(text[bytes_left..]) }
+    }
+
+    :after_data => panic("no line is read until DATA has its reply")
+  }
+}
+
+fn Dialogue.read_command(edit self, text: [u8]) {
+  if text.trim().is_empty() { return @waiting.push_back(:blank_line) }
+  @waiting.push_back(if commands.asks_for_greeting(text) { :asks_for_greeting } else { :other })
+  match commands.parse(text) {
+    :start_data => @stage = :after_data
+    :start_chunk(some(chunk)) if chunk.size > 0 => @stage = :chunk(chunk.size)
+    else => {}
+  }
+}

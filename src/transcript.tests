@@ -1,0 +1,66 @@
+import ./helpers { wire }
+
+// Returns the first line of each session.
+fn starts(transcript: Str) -> List<Int> {
+  text = wire(transcript)
+  find_sessions(marks.parse(text)).map(span => span.start + 1)
+}
+
+test "a session begins at the first marked line, and at the first after a connection" {
+  expect starts("hello||C: NOOP|Connected to mx|=== Connected to mx.|S: 250|C: QUIT") == [3, 6]
+  expect starts("C: DATA|S: 354|C: hi|Connected to mx|C: EHLO pc|Connected to mx") == [1, 5]
+  expect starts("EHLO pc|Connected to mx") == []
+}
+
+test "a 220 begins a session at its first line" {
+  expect starts("S: 220-mx|S: 220 ready|S: 220-mx|C: EHLO pc|S: 220 ready") == [1, 3]
+  expect starts("C: EHLO pc|S: 250-mx|S: 220 mx|C: XFORWARD a|S: 220 mx") == [1, 3, 5]
+}
+
+test "a 220 that answers STARTTLS or XCLIENT doesn't, but the next one does" {
+  command = each("STARTTLS", "starttls ", "XCLIENT NAME=pc")
+  expect starts("S: 220|C: {command}|S: 220-go|S: 220 on|S: 220 mx") == [1, 5]
+  expect starts("C: NOOP|C:|C: {command}|C: EHLO pc|S: 250-a|S: 250 b|S: 220|S: 250") == [1]
+  expect starts("C:|C: {command}|S: 500|S: 220") == [1]
+}
+
+test "a 220 doesn't answer a STARTTLS whose turn it isn't" {
+  expect starts("C: STARTTLS|S: 454|S: 220") == [1, 3]
+  expect starts("C: RCPT TO:<a>|C: STARTTLS|S: 220") == [1, 3]
+  expect starts("C: NOOP|C: STARTTLS|S: 421|S: 220") == [1, 4]
+}
+
+test "nor one that's a message's text or a credential" {
+  before = each(
+    "C: DATA|S: 354|C: ..",
+    "C: NOOP|S: 250|C: DATA",
+    "C: DATA|S: 554|C: hi",
+    "C: BDAT 14|C: hi|S: 552",
+    "C: NOOP|C: DATA|S: 354",
+    "S: 220|C: AUTH LOGIN|S: 334",
+  )
+  expect starts("{before}|C: STARTTLS|S: 220") == [1, 5]
+  expect starts("C: DATA|S: 554|C: XCLIENT is odd|C: hi|S: 220") == [1, 5]
+}
+
+test "a STARTTLS after a message or a sign-in is a command again" {
+  before = each(
+    "C: DATA|S: 354|C: BDAT 9|C: .|S: 250|C: ",
+    "C: DATA|C: BDAT 2|C: .|S: 354|S: 250|C: ",
+    "C: DATA|S: 554|C: RSET|S: 250|C: ",
+    "C: DATA|S: 554|C: hi|S: 500|C: .|S: 500|C: ",
+    "C: BDAT 6|C: DATA|S: 250|C: ",
+    "C: BDAT 2|S: 250|C: hi",
+    "C: AUTH LOGIN|S: 334|C: DATA|S: 334|C:|S: 235|C: ",
+  )
+  expect starts("{before}STARTTLS|S: 220") == [1]
+}
+
+test "a 421 or a 554 begins a session only straight after a 221 or a 421" {
+  code = each(421, 554)
+  goodbye = each(221, 421)
+  expect starts("S: {goodbye}||hello|S: {code}-no|S: {code} service") == [1, 4]
+  expect starts("S: {goodbye}|C: QUIT|S: {code}") == [1]
+  expect starts("S: {goodbye}-bye|S: {code}") == [1]
+  expect starts("S: {goodbye}|S: 550|S: {code}") == [1]
+}
