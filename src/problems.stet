@@ -21,6 +21,7 @@ pub type Kind =
   | text_as_commands
   | after_quit
   | out_of_step
+  | not_smtp  // This is only for a transcript, whose other sessions are still read.
 
 // No message quotes the client, since a line that wasn't understood could hold a password.
 pub table Kind.message(self) -> Str {
@@ -44,6 +45,20 @@ pub table Kind.message(self) -> Str {
   :text_as_commands => "the server wasn't expecting this text, so its later replies weren't used"
   :after_quit       => "the file goes on after QUIT, and the rest wasn't read"
   :out_of_step      => "this reply doesn't fit its command, so none since the last sure match was used"
+  :not_smtp         => "this session doesn't start as an SMTP session does, so it wasn't read"
+}
+
+// A transcript may go on after a session has ended, so these don't speak of the file.
+pub table Kind.message_in_transcript(self) -> Str {
+  :cut_command      => "the session ends in the middle of a command"
+  :cut_message      => "the session ends in the middle of this message"
+  :cut_reply        => "the session ends in the middle of this reply"
+  :cut_transaction  => "the session ends here, in the middle of a transaction"
+  :unreadable_reply => "this isn't a whole reply, so the session's later replies weren't read"
+  :not_a_command    => "this isn't a known command, so the rest of the session wasn't read"
+  :bad_chunk        => "this BDAT can't be read, so the rest of the session wasn't read"
+  :after_quit       => "the session goes on after QUIT, and the rest of it wasn't read"
+  else              => @message()
 }
 
 // Whether the files contradict what was made of them, and don't merely end too soon.
@@ -52,7 +67,7 @@ pub table Kind.is_contradiction(self) -> Bool {
   :cut_reply or :cut_transaction or :unclear_retry or :carried_over               => false
   :no_reply or :unreadable_reply or :spare_reply or :odd_goodbye                  => false
   :not_a_command or :bad_chunk or :wrong_count or :stray_goodbye                  => true
-  :text_as_commands or :after_quit or :out_of_step                                => true
+  :text_as_commands or :after_quit or :out_of_step or :not_smtp                   => true
 }
 
 pub type Side = client | server

@@ -13,6 +13,11 @@ pub fn Reply.is_success(self) -> Bool { @code < 300 }
 // A failure is either temporary (4xx) or permanent (5xx).
 pub fn Reply.is_failure(self) -> Bool { @code >= 400 }
 
+// A server may refuse service as it greets, but the codes 500 to 504 find fault with a command.
+pub fn Reply.could_be_greeting(self) -> Bool {
+  @code == 220 or (@is_failure() and @code is not 500..=504)
+}
+
 pub type Failure = Reply where it.code >= 400
 
 // Returns the text of each line, without its code.

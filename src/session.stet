@@ -132,14 +132,13 @@ data Position { at: Size = 0, line: Size = 1 }
 data Place { exchange_count: Size, started_at: Size }
 
 // The greeting answers no command. A capture that started late has none, so a failure is only taken
-// for one if the client's side is at its start too. The codes 500 to 504 find fault with a command,
-// so they're never a greeting.
+// for one if the client's side is at its start too.
 pub fn has_greeting(client: [u8], server: replies.Replies) -> Bool {
   claim if server.all.first() is some(first) and first.code < 400 { result == (first.code == 220) }
 
   first = server.all.first() else return false
   is_at_start = commands.parse(commands.first_line(client)) is :hello(_) | :quit
-  first.code == 220 or (first.is_failure() and first.code is not 500..=504 and is_at_start)
+  first.could_be_greeting() and (first.code == 220 or is_at_start)
 }
 
 fn Reader.read_command(edit self) {

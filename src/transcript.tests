@@ -64,3 +64,39 @@ test "a 421 or a 554 begins a session only straight after a 221 or a 421" {
   expect starts("S: {goodbye}-bye|S: {code}") == [1]
   expect starts("S: {goodbye}|S: 550|S: {code}") == [1]
 }
+
+fn warnings_in(transcript: Str) -> List<Text> {
+  lines = marks.parse(transcript)
+  parts = split(lines)
+  readings = parts.map(part => part.read())
+  summarize(readings).warnings.map(it => "{it.kind} at {it.line}")
+}
+
+fn warnings(transcript: Str) -> List<Text> { warnings_in(wire(transcript)) }
+
+test "warnings have the transcript's lines, in the order of the sessions" {
+  first = "hello|S: 220|C: NOOP|===|S: 250-a|S: 250 b|S: 250 c"
+  expect warnings("{first}||S: 220|C: NOOP|S: 250|C: RSET|S: 220|C: DATA|S: 354|S: 220")
+    == ["spare_reply at 7", "no_reply at 12", "cut_message at 15", "no_reply at 15"]
+}
+
+test "a last line with no line end is cut short" {
+  expect warnings_in("C: NOOP\nS: 250\nC: RCPT TO:<a") == ["cut_command at 3"]
+  expect warnings_in("C: NOOP\nS: 250 o") == ["cut_reply at 2"]
+  expect warnings_in("C: QUIT\nS: 221 b") == []
+}
+
+test "a session that's only a greeting has no warning" {
+  greeting = each("S: 220", "S: 220-mx|S: 220 ready", "S: 554 no", "S: 450 later", "S: 421")
+  expect warnings("{greeting}{each("", "|S: 421 bye", "|S: 421-too|S: 421 slow")}") == []
+}
+
+test "any other that two files would refuse can't be read" {
+  lines = each("S: 250", "S: 500", "S: 220-mx", "S: 220|S: 221", "S: 220|S: oops", "S: 220|C:")
+  expect warnings("hello|{lines}") == ["not_smtp at 2"]
+  expect warnings("hello|C: NOOP|S: oops") == ["not_smtp at 2"]
+}
+
+test "no warning about a transcript speaks of a file" {
+  expect not each(problems.Kind.all).message_in_transcript().contains("file")
+}
