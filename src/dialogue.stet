@@ -1,4 +1,5 @@
-// Follows one session of a transcript a line at a time, to tell where the next one begins.
+// Follows one session of a transcript a line at a time, to tell where the next one begins, and
+// whether an unmarked line stands inside a message.
 //
 // The reader in session.stet can't do this, since it looks ahead, and needs to know where both
 // sides end. No row and no saved byte is taken from here.
@@ -39,6 +40,9 @@ pub fn Dialogue.is_ended_by(self, side: Side, text: [u8]) -> Bool {
     else => false
   }
 }
+
+// Whether there's been a 354 or a BDAT, and not yet the lone dot or the chunk's end.
+pub fn Dialogue.is_in_message(self) -> Bool { @stage is :dotted_message | :chunk(_) }
 
 pub fn Dialogue.add(edit self, side: Side, text: [u8]) {
   from text

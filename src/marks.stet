@@ -69,3 +69,9 @@ pub fn wire_of(lines: [Line], side: Side) -> List<u8> {
 
   wire
 }
+
+// Returns how many bytes this line adds to one side's file.
+pub fn Line.size_for(self, side: Side) -> Int {
+  :marked(sender, text, is_ended) = self else return 0
+  if sender != side { 0 } else if is_ended { text.size + "\r\n".size } else { text.size }
+}

@@ -30,19 +30,66 @@ pub fn find_sessions(lines: [Line]) -> List<Span> {
 }
 
 // One session, with what the files of its two sides would hold.
-pub data Part { first_line: Size, lines: [Line], client: List<u8>, server: List<u8> }
-
-pub fn split(lines: [Line]) -> List<Part> {
-  find_sessions(lines).map(span => part_of(lines[span.start..span.end], span.start + 1))
+pub data Part {
+  first_line: Size,
+  lines: [Line],  // If the session is broken, these are only the ones before the break.
+  is_broken: Bool,
+  client: List<u8>,
+  server: List<u8>,
 }
 
-fn part_of(lines: [Line], first_line: Size) -> Part {
-  Part {
-    first_line,
-    lines,
-    client: marks.wire_of(lines, :client),
-    server: marks.wire_of(lines, :server),
+pub fn split(lines: [Line]) -> List<Part> {
+  find_sessions(lines).map(span => unbroken_part(lines[span.start..span.end], span.start + 1))
+}
+
+// Returns the session as if it ended just before the first unmarked line that can't be skipped.
+fn unbroken_part(lines: [Line], first_line: Size) -> Part {
+  var end = first_break(lines) else lines.size
+  loop {
+    kept = lines[..end]
+    part = Part {
+      first_line,
+      lines: kept,
+      is_broken: end < lines.size,
+      client: marks.wire_of(kept, :client),
+      server: marks.wire_of(kept, :server),
+    }
+
+    // A shorter session may be read differently, so it has to be checked again.
+    end = part.first_hole() else return part
   }
+}
+
+fn first_break(lines: [Line]) -> Size? {
+  var dialogue = Dialogue()
+  for at, line in lines {
+    match line {
+      :marked(side, text, _) => dialogue.add(side, text)
+      :remark if not dialogue.is_in_message() => {}
+      else => return at
+    }
+  }
+
+  none
+}
+
+// A message may be sent ahead of its 354, or without one, and then only the reader knows where it
+// is. This finds the first unmarked line that has some of one message on either side of it.
+fn Part.first_hole(self) -> Size? {
+  if @lines.all(line => line is :marked(_, _, _)) { return none }
+  found = try @read().session
+  var is_inside = List.filled(@client.size + 1, false)
+  for exchange in found.exchanges {
+    for offset in exchange.start + 1..exchange.end { is_inside[offset] = true }
+  }
+
+  var offset = 0
+  for at, line in @lines {
+    if line is not :marked(_, _, _) and is_inside[offset] { return at }
+    offset += line.size_for(:client)
+  }
+
+  none
 }
 
 // There's no session if two files would be refused as not SMTP.
@@ -98,6 +145,10 @@ pub fn summarize(readings: [Reading]) -> Summary {
       summary.warnings.push(Warning { kind: :not_smtp, line: part.first_line })
     }
 
+    if part.is_broken {
+      summary.warnings.push(Warning { kind: :no_mark, line: part.first_line + part.lines.size })
+    }
+
     summary.sections.push(Section {
       first_line: part.first_line,
       is_readable: reading.session is not none,
@@ -115,11 +166,12 @@ fn Part.locate(self, found: [Problem]) -> List<Warning> {
   if found.is_empty() { return [] }
   client_lines = @line_numbers(:client)
   server_lines = @line_numbers(:server)
+  last_marked = @lines.find_last_where(line => line is :marked(_, _, _)) else panic("the first is")
   found.map(problem => {
     numbers = if problem.side == :client { client_lines[..] } else { server_lines[..] }
 
     // A message that was never begun starts just past the client's last line.
-    line = numbers.get(problem.line - 1) else (@first_line + @lines.size - 1)
+    line = numbers.get(problem.line - 1) else (@first_line + last_marked)
     Warning { kind: problem.kind, line }
   })
 }

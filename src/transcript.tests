@@ -100,3 +100,59 @@ test "any other that two files would refuse can't be read" {
 test "no warning about a transcript speaks of a file" {
   expect not each(problems.Kind.all).message_in_transcript().contains("file")
 }
+
+// Returns the line at which the reading of the first session stops, if there's one.
+fn break_in(transcript: Str) -> Int? {
+  text = wire(transcript)
+  lines = marks.parse(text)
+  part = split(lines)[0]
+  if part.is_broken { part.first_line + part.lines.size } else { none }
+}
+
+const remarks = ["", "=== response in 0.1s", "*** slow"]
+
+test "a remark is skipped outside of a message" {
+  lines = each(
+    "C: DATA|?|S: 354|C: hi|C: .|?|S: 250-a|?|S: 250 b",
+    "C: DATA|?|C: hi|C: .|?|S: 354|?|S: 250",
+    "C: DATA|S: 554|?|C: RSET|?|C: NOOP",
+    "C: BDAT 4|C: hi|?|C: BDAT 0|?|C: BDAT 2|C: hiBDAT 0 LAST|?|S: 250",
+    "C: DATA|S: 354|C: hi|?",
+  )
+  expect break_in(lines.replace("?", each(remarks))) is none
+}
+
+test "a remark ends the reading after a 354 or a BDAT, until the message or the chunk ends" {
+  lines = each(
+    "C: NOOP|C: DATA|S: 354|?|C: hi|?|C: .",
+    "C: DATA|S: 354|C: ..|?|C: .",
+    "C: DATA|S: 354|C: hi|?|S: 421",
+    "C: NOOP|S: 250|C: BDAT 4|?|C: hi",
+    "C: NOOP|C: BDAT 5|C: hi|?|S: 421",
+    "C: DATA|S: 554|C: BDAT 9|?|C: hi|C: more|C: text",
+  )
+  expect break_in(lines.replace("?", each(remarks))) == 4
+}
+
+test "so it does in the middle of a message that has had no 354" {
+  lines = each(
+    "C: NOOP|C: DATA|C: hi|?|C: .|S: 250|S: 354|S: 250",
+    "C: DATA|S: 554|C: hi|?|C: more|?|C: .",
+    "C: DATA|S: 554|C: RSET|?|C: more|C: .",
+    "C: DATA|C: RSET|C: BDAT 4|?|C: hi|S: 554|S: 250|S: 250",
+    "C: NOOP|C: DATA|C: hi|?|C: more|wrapped|C: .",
+  )
+  expect break_in(lines.replace("?", each(remarks))) == 4
+}
+
+test "any other unmarked line ends the reading, but only between two lines of one session" {
+  line = each("x>", " ", "  === a", "C:MAIL")
+  expect warnings("{line}|C: NOOP|S: 250|{line}|S: 220|C: NOOP|S: 250|{line}") == []
+  expect warnings("S: 220|{line}|C: NOOP|{line}|S: 250") == ["no_mark at 2"]
+  expect warnings("C: DATA|S: 554|C: NOOP||{line}|S: 250") == ["no_reply at 3", "no_mark at 5"]
+  expect warnings("C: hi|{line}|C: .") == ["not_smtp at 1", "no_mark at 2"]
+}
+
+test "the lines after a break still say where the next session begins" {
+  expect starts("C: NOOP|wrapped|S: 250|C: STARTTLS|S: 220|C: QUIT|S: 221|S: 421") == [1, 8]
+}

@@ -158,6 +158,40 @@ test "a refusing greeting after a new connection doesn't answer the last message
   })
 }
 
+test "a line with no mark ends the reading of its session, and isn't quoted" with scenarios {
+  log = "S: 220 mx|C: EHLO pc|S: 250 mx|C: MAIL FROM:<me@x>|S: 250 ok|C: RCPT TO:<a@x>|S: 250 ok|"
+    + "C: DATA|S: 354 go|C: hi|*** the end of a wrapped line|C: more|C: .|S: 250 queued|"
+    + "C: QUIT|S: 221 bye|S: 220 mx|C: EHLO pc|S: 250 mx|C: MAIL FROM:<me@x>|S: 250 ok|"
+    + "C: RCPT TO:<b@x>|S: 250 ok|C: DATA|S: 354 go|C: hi|C: .|S: 250 queued|C: QUIT|S: 221 bye"
+  table = """
+    Session 1, at line 1
+    Extensions offered: none
+
+    Message 1 from <me@x>: message-001.partial, 4 bytes
+      RECIPIENT  OUTCOME    STAGE    REPLY
+      <a@x>      unknown    message  -
+      Accepted for 0 of 1 recipient, 1 unknown.
+
+    Session 2, at line 17
+    Extensions offered: none
+
+    Message 2 from <me@x>: message-002.eml, 4 bytes
+      RECIPIENT  OUTCOME    STAGE    REPLY
+      <b@x>      accepted   message  250 queued
+      Accepted for 1 of 1 recipient.
+
+    """
+  warnings = "smtp-unpack: log.txt:10: the session ends in the middle of this message\n"
+    + "smtp-unpack: log.txt:10: there's no reply to this, or to anything after it\n"
+    + "smtp-unpack: log.txt:11: this line has no mark and may have been wrapped, so the rest of the session wasn't read\n"
+  with_transcript(with_lf(log), () => {
+    expect run_command(read_transcript)
+      == CommandResult { exit_code: 1, stdout: table, stderr: warnings }
+    expect read_file("out/message-001.partial") == "hi\r\n"
+    expect read_file("out/message-002.eml") == "hi\r\n"
+  })
+}
+
 test "a session that starts in a message isn't read, but the next one is" with scenarios {
   log = "C: the end of some text|C: RCPT TO:<no@x>|C: .|S: 250 queued|C: QUIT|S: 221 bye|"
     + "S: 220 mx|C: EHLO pc|S: 250 mx|C: MAIL FROM:<me@x>|S: 250 ok|C: RCPT TO:<a@x>|S: 250 ok|"
