@@ -3,10 +3,12 @@
 import sim
 import server/scenarios { read_file_bytes, run_command, write_file }
 import ./main as program
+import ./marks
 import ./outcomes
 import ./problems
 import ./session
 import ./transactions
+import ./transcript
 import ./warnings
 
 // Yes comes up more often, so that most sessions get as far as a message.
@@ -29,6 +31,8 @@ table Line  | text: Str {
   start     | "DATA"
   chunk     | "BDAT 2 LAST"
   quit      | "QUIT"
+  start_tls | "STARTTLS"
+  logged    | "  S: 220 mx"
   smuggled  | "a\n.\nRCPT TO:<intruder>"
   half_bare | "a\n.\r\nRSET"
 }
@@ -122,8 +126,13 @@ data Saved { number: Int, bytes: List<u8>, is_finished: Bool }
 // How much of each side had been sent when a reply came.
 data Pause { client_size: Size, reply_count: Size, is_in_transaction: Bool }
 
+// The bytes `start..end` of the client's side are a chunk, or a message and its lone dot. The
+// server had to give this many replies before it could begin.
+data Body { start: Size, end: Size, reply_count: Size = 0 }
+
 type Play {
   eol: Text,
+  splits_line_ends: Bool,  // Whether a chunk may end between a CR and its LF.
   client: List<u8> = [],
   replies: List<Text> = [],
   offers: List<Text> = [],
@@ -131,6 +140,7 @@ type Play {
   saved: List<Saved> = [],
   doubts: List<Int> = [],  // The line of each last chunk that was accepted after a failed one.
   pauses: List<Pause> = [],
+  bodies: List<Body> = [],
   is_in_transaction: Bool = false,
   is_multiline: Bool = false,
   is_lenient: Bool = false,
@@ -164,6 +174,10 @@ fn Play.reply(edit self, planned: Int, more_lines: [Str]) -> Said {
 // Sends a line and any bytes that go with it, and returns the server's reply.
 fn Play.say(edit self, line: Str, code: Int, then: [u8] = []) -> Said {
   @client.extend(concat([line, @eol, then]))
+  if then.size > 0 {
+    @bodies.push(Body { start: @client.size - then.size, end: @client.size })
+  }
+
   if line.starts_with("EHLO") {
     said = @reply(code, ["PIPELINING", "CHUNKING"])
     if said.is_success() { @offer("PIPELINING CHUNKING") }
@@ -178,8 +192,9 @@ fn Play.offer(edit self, keywords: Str) {
 }
 
 // After a 421 the client goes on with all that it doesn't need a go-ahead for.
-fn play(script: Script, hang_up_at: Int? = none) -> Play {
-  var played = Play { eol: if script.has_lf_alone { "\n" } else { "\r\n" }, hang_up_at }
+fn play(script: Script, hang_up_at: Int? = none, splits_line_ends: Bool = true) -> Play {
+  eol = if script.has_lf_alone { "\n" } else { "\r\n" }
+  var played = Play { eol, hang_up_at, splits_line_ends }
   _ = played.reply(220, ["ready"])
   if played.say("EHLO pc", script.opening.code).code >= 500 {
     if played.say("HELO pc", 250).is_success() { played.offer("") }
@@ -277,7 +292,9 @@ fn Play.send_data(
   to_data = @say(line, go_ahead.code_if_yes(354))
   if to_data.code != 354 { return to_data.settles("message") }
   @saved.push(Saved { number, bytes: message.bytes, is_finished: true })
+  start = @client.size
   @client.extend("{@eol}{message}".replace("{@eol}.", "{@eol}..")[@eol.size..])
+  @bodies.push(Body { start, end: @client.size + ".{@eol}".size, reply_count: @replies.size })
   @is_in_transaction = false
   @say(".", last.code_if_yes(250)).settles("message")
 }
@@ -292,7 +309,8 @@ fn Play.send_chunks(
 ) -> Fate {
   var sent = 0, failed: Said? = none
   for chunk in chunks {
-    bytes = message[sent..].first_items(chunk.size)
+    takes_lf = not @splits_line_ends and message.get(sent + chunk.size) == '\n'
+    bytes = message[sent..].first_items(Int(chunk.size) + if takes_lf { 1 } else { 0 })
     sent += bytes.size
     code = if failed is none or @is_lenient { chunk.answer.code_if_yes(250) } else { 503 }
     said = @say("BDAT {bytes.size}", code, then: bytes)
@@ -345,19 +363,22 @@ fn unpack(client: [u8], server: [u8]) -> Found {
     }
   }
 
+  found.add_transactions(all)
+  found
+}
+
+fn Found.add_transactions(edit self, all: [transactions.Transaction]) {
   for at, transaction in all {
     number = at + 1
     sender = transaction.sender?.address else ""
     for verdict in outcomes.judge(transaction) {
-      found.rows.push(Row { number, sender, address: verdict.address, fate: fate_in(verdict) })
+      @rows.push(Row { number, sender, address: verdict.address, fate: fate_in(verdict) })
     }
 
     if transaction.message is some(message) {
-      found.saved.push(Saved { number, bytes: message.bytes, is_finished: message.is_finished })
+      @saved.push(Saved { number, bytes: message.bytes, is_finished: message.is_finished })
     }
   }
-
-  found
 }
 
 // Damage may hide outcomes and the later recipients, but it mustn't invent, move or change any.
@@ -561,4 +582,228 @@ test "no damaged byte makes the program panic" (script: Script, in_client: Bool,
   edit side = if in_client { client } else { server }
   side[Sim.below(side.size)] = byte
   _ = unpack(client, server) catch session.NotSmtp { .. } { return }
+}
+
+// The rest of this file writes such sessions as a transcript.
+
+// How long the client goes on before it reads its replies.
+type Pace = in_turn | batched | never_waits
+
+table Style | client: Str | server: Str | failure: Str {
+  plain     | "C: "       | "S: "       | "S: "
+  swaks     | " -> "      | "<-  "      | "<** "
+  in_tls    | " ~> "      | "<~  "      | "<~* "
+}
+
+data Try {
+  opening: Opening,
+  plans: List<Plan>,
+  pace: Pace,
+  style: Style,
+  is_announced: Bool,  // Whether a "Connected to" line comes first.
+  has_remarks: Bool,
+}
+
+// A marked line, and whether the place just after it is inside a message.
+data Entry { is_client: Bool, text: Text, is_in_message: Bool }
+
+// A transcript can't show a bare LF, so the lines that have one give way to others, and no chunk
+// starts with one.
+fn Try.played(self, hang_up_at: Int? = none) -> Play {
+  var plans = copy @plans
+  for edit plan in plans {
+    for edit line in plan.lines {
+      if line is :smuggled | :half_bare { line = :start_tls }
+    }
+  }
+
+  play(
+    Script { opening: @opening, plans, has_lf_alone: false },
+    hang_up_at,
+    splits_line_ends: false,
+  )
+}
+
+fn Play.entries(self, pace: Pace) -> List<Entry> {
+  var entries = List<Entry>(), sent = 0, heard = 0
+  for at, pause in @pauses {
+    is_last = at == @pauses.size - 1
+    is_needed = @replies[at][..3] is "220" | "334" | "354"
+    waits = at == 0 or is_last or pace == :in_turn or (pace == :batched and is_needed)
+    while sent < pause.client_size { entries.push(@next_sent(edit sent, heard)) }
+    while waits and heard < pause.reply_count {
+      heard += 1
+      for text in @replies[heard - 1].lines() {
+        entries.push(Entry { is_client: false, text, is_in_message: @is_in_body(sent, heard) })
+      }
+    }
+  }
+
+  while sent < @client.size { entries.push(@next_sent(edit sent, heard)) }
+  entries
+}
+
+fn Play.next_sent(self, edit sent: Int, heard: Int) -> Entry {
+  text = @client[sent..].cut('\r').0.utf8_lossy()
+  sent += text.size + 2
+  Entry { is_client: true, text, is_in_message: @is_in_body(sent, heard) }
+}
+
+fn Play.is_in_body(self, sent: Int, heard: Int) -> Bool {
+  @bodies.any(it => it.start < sent < it.end or (sent == it.start and heard >= it.reply_count))
+}
+
+// What the program should make of one session, or what it did.
+data Unpacked { first_line: Int, found: Found, warning_lines: List<Int> }
+
+type Logger { lines: List<Text> = [], expected: List<Unpacked> = [] }
+
+// `unmarked` is a line to put before the entry at that position.
+fn Logger.add(edit self, attempt: Try, entries: [Entry], unmarked: (Int, Str)? = none) {
+  if attempt.is_announced { @lines.append(["$ swaks", "=== Connected to mx."]) }
+  first_line = @lines.size + 1
+  var client = "", server = "", client_lines = List<Int>(), server_lines = List<Int>()
+  var broken_at: Int? = none
+  for at, entry in entries {
+    if unmarked is some((place, text)) and place == at {
+      @lines.push(text)
+      if text == "wrapped" or entries[at - 1].is_in_message { broken_at = @lines.size }
+    }
+
+    style = attempt.style
+    mark = if entry.is_client {
+      style.client
+    } else if entry.text < "4" {
+      style.server
+    } else {
+      style.failure
+    }
+
+    @lines.push("{mark}{entry.text}")
+    if broken_at is none {
+      edit side = if entry.is_client { client } else { server }
+      edit numbers = if entry.is_client { client_lines } else { server_lines }
+      side.add("{entry.text}\r\n")
+      numbers.push(@lines.size)
+    }
+
+    if attempt.has_remarks and not entry.is_in_message { @lines.push(remarks[at % remarks.size]) }
+  }
+
+  var unpacked = as_two_files(first_line, client, server, client_lines, server_lines)
+  if broken_at is some(line) { unpacked.add_warning(:no_mark, line) }
+  @expected.push(unpacked)
+}
+
+const remarks: List<Text> = ["", "=== response in 0.1s", "*** slow"]
+
+fn Unpacked.add_warning(edit self, kind: problems.Kind, line: Int) {
+  @found.warnings.push(kind)
+  @warning_lines.push(line)
+}
+
+fn as_two_files(
+  first_line: Int,
+  client: Str,
+  server: Str,
+  client_lines: [Int],
+  server_lines: [Int],
+) -> Unpacked {
+  var unpacked = Unpacked { first_line, found: Found {}, warning_lines: [] }
+  if client == "" {
+    // The model's greeting has two lines.
+    if server_lines.size == 1 { unpacked.add_warning(:not_smtp, first_line) }
+    return unpacked
+  }
+
+  parsed = session.read_session(client, server)
+  all = transactions.group(parsed.exchanges)
+  unpacked.found.offers = parsed.offers().map(offer => offer.entries.join(" "))
+  unpacked.found.add_transactions(all)
+  last_line = max(client_lines[client_lines.size - 1], server_lines[server_lines.size - 1])
+  for problem in warnings.about(client, parsed, all) {
+    numbers = if problem.side == :client { client_lines } else { server_lines }
+    unpacked.add_warning(problem.kind, numbers.get(problem.line - 1) else last_line)
+  }
+
+  unpacked
+}
+
+fn Logger.unpack(self) -> List<Unpacked> {
+  text = @lines.map(line => "{line}\n").join("").replace("\n", each("\n", "\r\n"))
+  lines = marks.parse(text)
+  parts = transcript.split(lines)
+  readings = parts.map(part => part.read())
+  summary = transcript.summarize(readings)
+  var all = List<Unpacked>()
+  for section in summary.sections {
+    var found = Found { offers: section.offers.map(offer => offer.entries.join(" ")) }
+    found.add_transactions(summary.transactions[section.start..section.end])
+    all.push(Unpacked { first_line: section.first_line, found, warning_lines: [] })
+  }
+
+  for warning in summary.warnings {
+    edit unpacked =
+      all.last_where(it => it.first_line <= warning.line) else panic("it has a session")
+    unpacked.add_warning(warning.kind, warning.line)
+  }
+
+  all
+}
+
+test "a transcript's sessions give every outcome and every message" (first: Try, second: Try) {
+  var logger = Logger {}
+  for attempt in [first, second] { logger.add(attempt, attempt.played().entries(attempt.pace)) }
+  unpacked = logger.unpack()
+  expect unpacked == logger.expected
+  for at, attempt in [first, second] {
+    played = attempt.played()
+    expect unpacked[at].found.rows == played.rows and unpacked[at].found.saved == played.saved
+  }
+}
+
+test "a session that's dropped or hung up on leaves the next one as it is" (
+  first: Try,
+  second: Try,
+  is_hung_up: Bool,
+) {
+  hang_up_at = 1 + Sim.below(first.played().replies.size - 1)
+  entries = first.played(if is_hung_up { hang_up_at } else { none }).entries(first.pace)
+  kept = if is_hung_up { entries[..] } else { entries[..2 + Sim.below(entries.size - 2)] }
+  var logger = Logger {}
+  logger.add(first, kept)
+
+  // If nothing marks the new connection, its greeting would answer a STARTTLS that's left waiting.
+  asked = kept.count(it => it.is_client and it.text == "STARTTLS" and not it.is_in_message)
+  answered = kept[2..].count(it => not it.is_client and it.text.starts_with("220 "))
+  next = Try {
+    ..second,
+    is_announced: second.is_announced or (asked > answered and not is_hung_up),
+  }
+
+  logger.add(next, next.played().entries(next.pace))
+  expect logger.unpack() == logger.expected
+}
+
+test "an unmarked line is skipped, or ends the reading of its own session" (
+  first: Try,
+  second: Try,
+) {
+  entries = first.played().entries(first.pace)
+  text = if Sim.below(3) == 0 { "wrapped" } else { sim.one_of(remarks) }
+  var logger = Logger {}
+  logger.add(first, entries, (1 + Sim.below(entries.size - 1), text))
+  logger.add(second, second.played().entries(second.pace))
+  expect logger.unpack() == logger.expected
+}
+
+test "no damaged byte in a transcript makes the program panic" (attempt: Try, byte: u8) {
+  var logger = Logger {}
+  logger.add(attempt, attempt.played().entries(attempt.pace))
+  var text = logger.lines.join("\n").into_bytes()
+  text[Sim.below(text.size)] = byte
+  lines = marks.parse(text)
+  parts = transcript.split(lines)
+  readings = parts.map(part => part.read())
+  _ = transcript.summarize(readings)
 }
