@@ -1,0 +1,44 @@
+#!/bin/sh
+# Runs large transcripts through the built program, $PROGRAM. It runs in an empty folder.
+set -eu
+
+# 20,000 sessions under TLS. One in ten has a message, and another has a wrapped line.
+awk 'BEGIN {
+  for (i = 1; i <= 20000; i++) {
+    printf "<-  220 mx\n -> STARTTLS\n<-  220 go\n=== TLS started\n ~> RCPT TO:<%d>\n", i
+    if (i % 10 == 1) printf "wrapped\n"
+    if (i % 10) printf "<~* 451 later\n"
+    else printf "<~  250 ok\n ~> DATA\n<~  354 go\n ~> ..%d\n ~> .\n<~  250 queued\n", i
+    printf " ~> QUIT\n<~  221 bye\n"
+  }
+}' > log
+code=0
+timeout 60 "$PROGRAM" --transcript log many > table 2> errors || code=$?
+test "$code" = 1
+test "$(grep -c '^Session ' table)" = 20000
+test "$(grep -c ' accepted ' table)" = 2000
+test "$(grep -c ' deferred ' table)" = 16000
+test "$(grep -c '^smtp-unpack: log:[0-9]*: .*no mark' errors)" = 2000
+printf '.20000\r\n' | cmp - many/message-20000.eml
+ls -l many/message-20000.eml | grep -q '^-rw-------'
+
+# 43 MB of lines that look like a transcript, sent once with a lone dot and once as a chunk.
+awk 'BEGIN { for (i = 0; i < 1000000; i++) printf ".\r\nS: 220 mx\r\nSTARTTLS\r\nConnected to mx\r\n\r\n" }' > message
+{
+  printf 'C: DATA\n\nS: 354\n'
+  sed 's/^\./../; s/^/C: /' message
+  printf 'C: .\nS: 250\nS: 220\nC: BDAT %d LAST\n' "$(wc -c < message)"
+  tr -d '\r' < message | sed 's/^/C: /'
+  printf '\nS: 250\n'
+} > log
+timeout 60 "$PROGRAM" --transcript log long > table
+cmp message long/message-001.eml
+cmp message long/message-002.eml
+
+# One session with 200,000 new greetings and refused DATAs, whose replies all come at the end.
+awk 'BEGIN {
+  for (i = 0; i < 200000; i++) printf "C: XCLIENT NAME=pc\n\nC: DATA\nC: RSET\n"
+  for (i = 0; i < 200000; i++) printf "S: 220\nS: 503\n===\nS: 250\n"
+}' | { printf 'S: 220\n'; cat; } > log
+timeout 60 "$PROGRAM" --transcript log batched > table
+printf 'Session 1, at line 1\nNo messages were found.\n' | cmp - table
