@@ -1,5 +1,6 @@
 // Reads the lines of a transcript, in which a mark such as "C:" says which side sent each one.
 import ./problems { Side }
+import ./transcript_spec { sent_by }
 
 pub type Line =
   | marked(side: Side, text: [u8], is_ended: Bool)  // The text has no mark and no line end.
@@ -59,8 +60,12 @@ fn without_indent(text: [u8]) -> [u8] { text[text.skip(0, " ")..] }
 
 // Returns what one side's file would hold for these lines.
 pub fn wire_of(lines: [Line], side: Side) -> List<u8> {
+  claim result == sent_by(side, lines)
+
   var wire = List<u8>()
-  for line in lines {
+  for at, line in lines {
+    invariant wire == sent_by(side, lines[..at])
+
     if line is :marked(sender, text, is_ended) and sender == side {
       wire.extend(text)
       if is_ended { wire.extend("\r\n") }

@@ -4,14 +4,24 @@ import ./extensions { Offer }
 import ./marks { Line }
 import ./problems { Problem, Side }
 import ./replies
-import ./session { Session }
+import ./session { Exchange, Session }
 import ./transactions { Transaction }
+import ./transcript_spec { end_of, has_no_hole, has_own_sides, sent_by }
 import ./warnings
 
 // A session's lines are `start..end`, counting from 0. The first and the last of them are marked.
 pub data Span { start: Size, end: Size }
 
 pub fn find_sessions(lines: [Line]) -> List<Span> {
+  // Each marked line is in just one session.
+  claim every span in result { span.start < span.end <= lines.size }
+  claim every at in 1..result.size { result[at - 1].end <= result[at].start }
+  claim every at, line in lines {
+    if line is :marked(_, _, _) {
+      any span in result { span.start <= at < span.end }
+    }
+  }
+
   var spans = List<Span>(), dialogue = Dialogue(), is_connecting = true
   for at, line in lines {
     if line is :connection { is_connecting = true }
@@ -39,13 +49,51 @@ pub data Part {
 }
 
 pub fn split(lines: [Line]) -> List<Part> {
+  // Each session's sides come from its own lines, which no other session has.
+  claim every part in result {
+    part.first_line >= 1
+      and end_of(part) <= lines.size
+      and part.lines == lines[part.first_line - 1..end_of(part)]
+      and has_own_sides(part)
+  }
+
+  claim every at in 1..result.size { end_of(result[at - 1]) < result[at].first_line }
+
+  // Every session is there, and is whole unless it's broken off.
+  claim result.size == find_sessions(lines).size
+  claim every at, span in find_sessions(lines) {
+    result[at].first_line == span.start + 1
+      and result[at].is_broken == (end_of(result[at]) != span.end)
+  }
+
+  // Nothing is read across a new connection, or a line that may have been wrapped.
+  claim every part in result {
+    every line in part.lines { line is :marked(_, _, _) | :remark }
+  }
+
+  // No line is skipped in the middle of a message or a chunk.
+  claim every part in result {
+    if part.read().session is some(found) { has_no_hole(part.lines, found.exchanges) }
+  }
+
   find_sessions(lines).map(span => unbroken_part(lines[span.start..span.end], span.start + 1))
 }
 
 // Returns the session as if it ended just before the first unmarked line that can't be skipped.
 fn unbroken_part(lines: [Line], first_line: Size) -> Part {
+  claim result.first_line == first_line and result.lines.is_prefix_of(lines)
+  claim result.is_broken == (result.lines.size < lines.size) and has_own_sides(result)
+  claim every line in result.lines { line is :marked(_, _, _) | :remark }
+  claim if result.read().session is some(found) { has_no_hole(result.lines, found.exchanges) }
+
+  // A session is only ever broken off at an unmarked line.
+  claim if result.is_broken { lines[result.lines.size] is not :marked(_, _, _) }
+  claim terminates
+
   var end = first_break(lines) else lines.size
   loop {
+    decreases end
+
     kept = lines[..end]
     part = Part {
       first_line,
@@ -76,15 +124,19 @@ fn first_break(lines: [Line]) -> Size? {
 // A message may be sent ahead of its 354, or without one, and then only the reader knows where it
 // is. This finds the first unmarked line that has some of one message on either side of it.
 fn Part.first_hole(self) -> Size? {
-  if @lines.all(line => line is :marked(_, _, _)) { return none }
-  found = try @read().session
-  var is_inside = List.filled(@client.size + 1, false)
-  for exchange in found.exchanges {
-    for offset in exchange.start + 1..exchange.end { is_inside[offset] = true }
+  claim if result is some(at) { at < @lines.size and @lines[at] is not :marked(_, _, _) }
+  claim if result is none and @read().session is some(found) {
+    has_no_hole(@lines, found.exchanges)
   }
 
+  if @lines.all(line => line is :marked(_, _, _)) { return none }
+  found = try @read().session
+  is_inside = inner_offsets(found.exchanges, @client.size)
   var offset = 0
   for at, line in @lines {
+    invariant offset == sent_by(:client, @lines[..at]).size
+    invariant has_no_hole(@lines[..at], found.exchanges)
+
     if line is not :marked(_, _, _) and is_inside[offset] { return at }
     offset += line.size_for(:client)
   }
@@ -92,10 +144,30 @@ fn Part.first_hole(self) -> Size? {
   none
 }
 
+// Says for each offset in the client's side whether it has some of one exchange on either side.
+fn inner_offsets(exchanges: [Exchange], client_size: Size) -> List<Bool> {
+  claim every exchange in exchanges {
+    every offset in exchange.start + 1..exchange.end { result.get(offset) == true }
+  }
+
+  var is_inside = List.filled(client_size + 1, false)
+  for exchange in exchanges {
+    for offset in exchange.start + 1..exchange.end { is_inside[offset] = true }
+  }
+
+  is_inside
+}
+
 // There's no session if two files would be refused as not SMTP.
 pub data Reading { part: read Part, session: Session? }
 
 pub fn Part.read(self) -> Reading {
+  // A session is read from its own two sides alone, just as two files are. Those are always refused
+  // if the client sent nothing.
+  claim if not @client.is_empty() and session.read_session(@client, @server) returns _ {
+    result.session == session.read_session(@client, @server)
+  }
+
   if @is_only_greeting() { return Reading { part: self, session: Session {} } }
   found = session.read_session(@client, @server) catch session.NotSmtp { .. } {
     return Reading { part: self, session: none }
@@ -133,6 +205,16 @@ pub data Summary {
 }
 
 pub fn summarize(readings: [Reading]) -> Summary {
+  // Each session has the transactions of its own exchanges, and no others.
+  claim result.sections.size == readings.size
+  claim every at, section in result.sections {
+    section.start <= section.end <= result.transactions.size and match readings[at].session {
+      some(found) =>
+        result.transactions[section.start..section.end] == transactions.group(found.exchanges)
+      none => section.start == section.end
+    }
+  }
+
   var summary = Summary {}
   for reading in readings {
     part = reading.part
@@ -166,7 +248,9 @@ fn Part.locate(self, found: [Problem]) -> List<Warning> {
   if found.is_empty() { return [] }
   client_lines = @line_numbers(:client)
   server_lines = @line_numbers(:server)
-  last_marked = @lines.find_last_where(line => line is :marked(_, _, _)) else panic("the first is")
+  last_marked = @lines.find_last_where(line => line is :marked(_, _, _))
+    else panic("a session starts with a marked line")
+
   found.map(problem => {
     numbers = if problem.side == :client { client_lines[..] } else { server_lines[..] }
 
