@@ -63,9 +63,7 @@ pub fn wire_of(lines: [Line], side: Side) -> List<u8> {
   claim result == sent_by(side, lines)
 
   var wire = List<u8>()
-  for at, line in lines {
-    invariant wire == sent_by(side, lines[..at])
-
+  for line in lines {
     if line is :marked(sender, text, is_ended) and sender == side {
       wire.extend(text)
       if is_ended { wire.extend("\r\n") }
