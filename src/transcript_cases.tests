@@ -249,3 +249,15 @@ test "two runs into one folder act as if one ran after the other" with scenarios
     check_concurrent(read_transcript, each(read_transcript, "--transcript cut out"))
   })
 }
+
+const readme: [u8] = embed "../README.md"
+const example: [u8] = embed "../examples/retry.log"
+
+test "the example prints what the README shows" with scenarios {
+  with_transcript(example.utf8_lossy(), () => {
+    result = run_command(read_transcript)
+    expect result.exit_code == 0 and result.stdout.contains("Session 2, at line 16")
+    indented = result.stdout.lines().map(line => if line.is_empty() { "" } else { "    {line}" })
+    expect readme.contains(indented.join("\n"))
+  })
+}
