@@ -45,7 +45,8 @@ Outcomes
   gone to them too.
 
 Reading
-- A session is two files, one for each direction, with the bytes as they were sent.
+- Outside a transcript, a session is two files, one for each direction, with the bytes as they were
+  sent.
 - A session without QUIT is cut short only if the files end in the middle of a transaction.
 - A leading dot that isn't doubled is removed too, as RFC 5321 (4.5.2) tells the server to.
 - Only CR LF, a dot and CR LF end a message. LF does instead if the client's file has no CR LF at all.
