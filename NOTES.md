@@ -20,10 +20,12 @@ None.
    and `Ann -> Lee <lee@x>` as `<Ann>`.
 9. If the server accepted a message's last chunk after refusing an earlier one, I'm warned.
 10. Each session of a transcript gives the same rows and saved bytes as its two sides would as files,
-    whatever happened in the other sessions.
+    whatever happened in the other sessions. A stand-in for a message's text goes by 13 and 14.
 11. No reply is used for another session's command, and no saved message holds another session's
     lines.
 12. A skipped line never leaves a hole in a saved message.
+13. A message whose text was left out gives the same rows as it would with its text.
+14. No file is saved for a text that wasn't logged, and the other messages keep their numbers.
 
 ## Other rules
 Outcomes
@@ -109,10 +111,21 @@ Transcripts
   refuse can't be read, and has a warning at its first line.
 - Unmarked lines outside a session are skipped. Within one, so is an empty line or one that starts
   with `===` or `***`, unless it's inside a message. That's after the 354 or the BDAT and before the
-  lone dot or the chunk's end, or between two lines of a message that had no 354 yet.
+  lone dot, the stand-in or the chunk's end, or between two lines of a message that had no 354 yet.
 - Any other unmarked line within a session, even one of spaces, ends the reading of that session
   with a warning. The lines after it still decide where the next session begins.
 - A warning about a message that has no lines is given at the last line that was read of its session.
+
+Stand-ins
+- A stand-in is the client's first line after DATA, comes after the 354, and is one or more digits, a
+  space and `lines sent`, with nothing else but any line end. It's a finished message with no text.
+- A logged message may open with the same words, and rules 2 and 3 then outrank 13 and 14. So the
+  line is text if the client sends anything but commands before the server's next reply.
+- A server may refuse or hang up in the middle of a text, so only a reply below 400, or a second one
+  that isn't a 421, shows that the message is over. The line is text if a lone dot comes before that.
+- If the session ends with neither, the line is a stand-in only if the client sent nothing but QUIT
+  before any reply, and nothing but commands after it.
+- Lines past one that breaks the session off still count in telling a stand-in from text.
 
 Output
 - Transactions are numbered in order, so one that has no message leaves a gap in the files' numbers.
