@@ -62,7 +62,7 @@ const owner_only = 0o600
 fn save_messages(path: Path, all: [Transaction]) {
   claim before io.Folder.save_new(_, _, bytes, mode, _) {
     mode == 0o600 and any transaction in all {
-      transaction.message is some(message) and message.bytes == bytes
+      transaction.message is some(message) and message.is_logged and message.bytes == bytes
     }
   }
 
@@ -74,6 +74,7 @@ fn save_messages(path: Path, all: [Transaction]) {
 
   for at, transaction in all {
     message = transaction.message else continue
+    if not message.is_logged { continue }
     folder.save_new(report.file_name(at + 1, message), message.bytes, mode: owner_only)
   }
 }

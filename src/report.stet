@@ -35,6 +35,7 @@ fn heading(number: Int, transaction: Transaction) -> Text {
   }
 
   file = match transaction.message {
+    some(message) if not message.is_logged => "the text wasn't logged"
     some(message) => "{file_name(number, message)}, {message.bytes.size.with_noun("byte")}"
     none => "no text was seen"
   }

@@ -15,7 +15,7 @@ import ./session_spec {
 
 pub type Sent =
   | command(Command)
-  | dotted_message(bytes: List<u8>, is_finished: Bool)
+  | dotted_message(bytes: List<u8>?, is_finished: Bool)  // A stand-in has no bytes.
   | chunk(bytes: [u8], finishes_message: Bool)
   | end_of_file  // This is only recorded if the server had hung up by then.
 
@@ -45,7 +45,8 @@ fn offer_in(answer: Reply?, is_extended: Bool) -> Offer? {
 // The first file doesn't start as a client does, or the second doesn't start as a server does.
 pub data NotSmtp { side: problems.Side }
 
-pub fn read_session(client: [u8], server: [u8]) -> Session {
+// `stand_ins` has the offset of each of the client's lines that stands for a whole message.
+pub fn read_session(client: [u8], server: [u8], stand_ins: Set<Size> = Set()) -> Session {
   spec answers = replies.parse(server)
   spec first_turn = if has_greeting(client, answers) { 1 } else { 0 }
 
@@ -66,7 +67,9 @@ pub fn read_session(client: [u8], server: [u8]) -> Session {
 
   // Each exchange is read from its own bytes, and the next one starts where it ended.
   spec line_end_used = if client.contains("\r\n") { dots.LineEnd.crlf } else { dots.LineEnd.lf }
-  claim if succeeds { is_read_in_order(result.exchanges, client, line_end_used) }
+  claim if succeeds {
+    is_read_in_order(result.exchanges, client, line_end_used, stand_ins)
+  }
 
   // A go-ahead is never left without its message, and unless there's a warning, nothing is unread.
   claim if succeeds { not awaits_message(result.exchanges) }
@@ -87,7 +90,7 @@ pub fn read_session(client: [u8], server: [u8]) -> Session {
   // A file with no CR LF at all was typed or converted on Unix.
   line_end: dots.LineEnd = if client.contains("\r\n") { :crlf } else { :lf }
   first_reply: Size = if has_greeting(client, parsed) { 1 } else { 0 }
-  var reader = Reader { client, line_end, server: parsed, first_reply }
+  var reader = Reader { client, line_end, stand_ins, server: parsed, first_reply }
   while reader.at < client.size {
     // A message is read along with its command, so each turn starts outside of one.
     invariant reader.is_between_commands()
@@ -104,6 +107,7 @@ pub fn read_session(client: [u8], server: [u8]) -> Session {
 type Reader {
   client: [u8],
   line_end: dots.LineEnd,
+  stand_ins: Set<Size>,
   server: replies.Replies,
   first_reply: Size,     // The one that answers the first command.
   at: Size = 0,          // The first of the client's bytes that hasn't been read.
@@ -120,7 +124,7 @@ type Reader {
   claim @at <= @client.size
   claim every method { @at >= old @at }
   claim is_in_turn(@session.exchanges, @server, @first_reply)
-  claim is_read_in_order(@session.exchanges, @client, @line_end)
+  claim is_read_in_order(@session.exchanges, @client, @line_end, @stand_ins)
   claim @sure_count == 0 or @session.exchanges.get(@sure_count - 1)?.reply?.code == 354
   claim if @unsure_refusal is some(place) {
     @sure_count <= place.exchange_count <= @session.exchanges.size
@@ -281,6 +285,11 @@ fn Reader.read_unwanted_message(edit self, refusal: Reply) {
 fn Reader.read_dotted_message(edit self) -> Sent {
   proved require @is_after_data()
   claim @has_read(result) and result is :dotted_message(_, _)
+
+  if @at < @client.size and @stand_ins.has(@at) {
+    _ = @take_line()
+    return :dotted_message(none, true)
+  }
 
   @started_at = @at
   dots.Body { bytes, wire_size, is_finished } = dots.read_body(@client[@at..], @line_end)
@@ -558,7 +567,7 @@ fn Reader.report_server(edit self, kind: problems.Kind, line: Size) {
 
 spec fn Reader.has_read(self, sent: Sent) -> Bool {
   follows(@session.exchanges, sent is :dotted_message(_, _), @client, @started_at)
-    and is_read_from(sent, @client, @started_at, @at, @line_end)
+    and is_read_from(sent, @client, @started_at, @at, @line_end, @stand_ins)
 }
 
 spec fn Reader.is_after_data(self) -> Bool {

@@ -6,7 +6,8 @@ fn describe(exchange: Exchange) -> Text {
     :command(:hello(_)) => "hello"
     :command(command) => "{command}"
     :end_of_file => "end"
-    :dotted_message(bytes, _) => "[{unwire(bytes)}]"
+    :dotted_message(some(bytes), _) => "[{unwire(bytes)}]"
+    :dotted_message(none, _) => "left out"
     :chunk(bytes, _) => "({unwire(bytes)})"
   }
 
@@ -14,8 +15,8 @@ fn describe(exchange: Exchange) -> Text {
 }
 
 // Describes each exchange, and then each problem.
-fn pairs_in(client: Str, server: Str) -> Text {
-  session = read_session(client, server)
+fn pairs_in(client: Str, server: Str, stand_ins: [Size] = []) -> Text {
+  session = read_session(client, server, Set.of(stand_ins))
   problems = session.problems.map(it => "{it.kind} at {it.side} {it.line}")
   (session.exchanges.map(describe) + problems).join(", ")
 }
@@ -32,6 +33,14 @@ test "batched commands are matched to multiline replies" {
 test "commands inside a message are only text" {
   expect pairs("DATA|RCPT TO:<a>|..|QUIT|.|RSET", "220|354|250|250")
     == "start_data 354, [RCPT TO:<a>|.|QUIT|] 250, reset 250"
+}
+
+test "a stand-in is a whole message, but only where one begins" {
+  client = wire("DATA|2 lines sent|DATA|2 lines sent|.|BDAT 14|2 lines sent")
+  expect pairs_in(client, wire("354|451|354|250|250"), [6, 52])
+    == "start_data 354, left out 451, start_data 354, [2 lines sent|] 250, (2 lines sent|) 250"
+  expect pairs_in(wire("DATA|2 lines sent|QUIT"), wire("354"), [6])
+    == "start_data 354, left out ?, quit ?, no_reply at client 2"
 }
 
 test "a refused DATA is followed by commands" {

@@ -103,13 +103,17 @@ pub spec fn is_read_from(
   start: Int,
   end: Int,
   line_end: dots.LineEnd,
+  stand_ins: Set<Size>,
 ) -> Bool {
   match sent {
     :command(:sign_in) => is_line(client, start, end)  // This may be a credential.
     :command(:start_chunk(_)) => false                 // A BDAT never comes without its chunk.
     :command(command) => is_command_line(client, start, end, command)
     :chunk(bytes, is_final) => is_chunk(client, start, end, bytes, is_final)
-    :dotted_message(bytes, is_finished) => 0 <= start <= end <= client.size
+    :dotted_message(none, is_finished) =>
+      stand_ins.has(start) and is_line(client, start, end) and is_finished
+    :dotted_message(some(bytes), is_finished) => 0 <= start <= end <= client.size
+      and (start == client.size or not stand_ins.has(start))
       and is_dotted(client[start..], line_end, end - start, bytes, is_finished)
     :end_of_file => start == client.size and end == client.size
   }
@@ -132,9 +136,14 @@ pub spec fn follows(earlier: [Exchange], is_message: Bool, client: [u8], start: 
   not awaits_message(earlier) and is_blank(client, end_of(earlier), start)
 }
 
-pub spec fn is_read_in_order(exchanges: [Exchange], client: [u8], line_end: dots.LineEnd) -> Bool {
+pub spec fn is_read_in_order(
+  exchanges: [Exchange],
+  client: [u8],
+  line_end: dots.LineEnd,
+  stand_ins: Set<Size>,
+) -> Bool {
   every at, exchange in exchanges {
     follows(exchanges[..at], exchange.sent is :dotted_message(_, _), client, exchange.start)
-      and is_read_from(exchange.sent, client, exchange.start, exchange.end, line_end)
+      and is_read_from(exchange.sent, client, exchange.start, exchange.end, line_end, stand_ins)
   }
 }

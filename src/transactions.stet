@@ -12,17 +12,18 @@ pub data Request { address: Text, reply: Reply? }
 
 pub data Message {
   bytes: List<u8> = [],
+  is_logged: Bool = true,  // False if a transcript has only a stand-in for the bytes.
   is_finished: Bool = false,
   replies: List<Reply?> = [],  // One for each piece that the message was sent in.
 }
 
-fn Message.add(edit self, piece: [u8], is_final: Bool, reply: Reply?) {
+fn Message.add(edit self, piece: [u8]?, is_final: Bool, reply: Reply?) {
   from reply
 
   // Pieces are joined as they are, with no dot removed, and no piece's reply is forgotten.
-  claim @bytes == old @bytes + piece and @replies == old @replies + [reply]
+  claim @bytes == old @bytes + (piece else []) and @replies == old @replies + [reply]
 
-  @bytes.extend(piece)
+  if piece is some(bytes) { @bytes.extend(bytes) } else { @is_logged = false }
   @replies.push(reply)
   @is_finished = is_final
 }
@@ -151,7 +152,7 @@ fn Transaction.survives_mail(self, refusal: Reply) -> Bool {
   reply.is_success() and (refusal.code == 503 or (@refused_data is none and @message is none))
 }
 
-fn Transaction.add_piece(edit self, bytes: [u8], is_final: Bool, reply: Reply?) {
+fn Transaction.add_piece(edit self, bytes: [u8]?, is_final: Bool, reply: Reply?) {
   from reply
 
   var message = @message.take() else Message {}

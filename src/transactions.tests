@@ -22,6 +22,14 @@ test "each message has its own sender and recipients" {
   ) == "x to a a [1|], y to b [2|]"
 }
 
+test "a stand-in finishes its own transaction, whose text isn't logged" {
+  client = wire("DATA|2 lines sent|DATA|.")
+  server = wire("354|250|354|250")
+  all = group(session.read_session(client, server, Set.of([6])).exchanges)
+  expect all.map(it => it.message?.is_logged) == [false, true]
+  expect all.all(it => not it.is_open())
+}
+
 test "recipients don't carry over a fresh start" {
   restart = each("RSET", "EHLO pc", "MAIL FROM:<y>")
   expect grouped("MAIL FROM:<x>|RCPT TO:<a>|{restart}|DATA|1|.", "250|250|250|354|250")

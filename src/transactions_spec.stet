@@ -16,7 +16,7 @@ pub spec fn recipients_of(all: [Transaction]) -> [Request] { all.flat_map(it => 
 pub spec fn text_sent(run: [Exchange]) -> [u8] {
   run.flat_map(exchange => match exchange.sent {
     :chunk(bytes, _) => bytes
-    :dotted_message(bytes, _) => bytes
+    :dotted_message(some(bytes), _) => bytes
     else => []
   })
 }
@@ -73,6 +73,8 @@ pub spec fn is_sender_of(sender: Request?, run: [Exchange]) -> Bool {
 pub spec fn is_message_of(sent: Message?, run: [Exchange]) -> Bool {
   message = sent else return (every exchange in run { not is_piece(exchange) })
   message.bytes == text_sent(run)
+    and message.is_logged
+      == (every exchange in run { exchange.sent is not :dotted_message(none, _) })
     and message.replies == replies_to_text(run)
     and message.replies.size > 0
     and message.is_finished == (run.last() is some(last) and is_last_piece(last))
