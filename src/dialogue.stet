@@ -1,9 +1,11 @@
-// Follows one session of a transcript a line at a time, to tell where the next one begins, and
-// whether an unmarked line stands inside a message.
+// Follows one session of a transcript a line at a time, to tell where the next one begins, whether
+// an unmarked line stands inside a message, and whether a line stands in for a message's text.
 //
 // The reader in session.stet can't do this, since it looks ahead, and needs to know where both
-// sides end. No row and no saved byte is taken from here.
+// sides end. Nor does it see which of the two sides' lines came first. No row and no saved byte is
+// taken from here.
 import ./commands
+import ./marks { Line }
 import ./problems { Side }
 import ./replies { Code, ReplyLine }
 
@@ -25,6 +27,7 @@ pub type Dialogue {
   waiting: Deque<Turn> = Deque(),
   last_reply: ReplyLine? = none,  // The server's latest line, if that was part of a reply.
   last_side: Side = :client,
+  is_data_last: Bool = false,  // Whether the last line that was read is a DATA command.
 }
 
 pub fn Dialogue.new() -> Dialogue { Dialogue {} }
@@ -43,6 +46,53 @@ pub fn Dialogue.is_ended_by(self, side: Side, text: [u8]) -> Bool {
 
 // Whether there's been a 354 or a BDAT, and not yet the lone dot or the chunk's end.
 pub fn Dialogue.is_in_message(self) -> Bool { @stage is :dotted_message | :chunk(_) }
+
+// Whether the first of these lines, which is the next to be added, stands for a whole message.
+pub fn Dialogue.is_at_stand_in(self, rest: [Line]) -> Bool {
+  @stage is :dotted_message
+    and @is_data_last
+    and rest.first() is some(:marked(:client, text, _))
+    and is_spelled_as_stand_in(text)
+    and not text_goes_on(rest[1..])
+}
+
+// Takes the place of `add` for such a line.
+pub fn Dialogue.add_stand_in(edit self) { @add(:client, ".") }
+
+const digits = ascii_set("0123456789")
+
+fn is_spelled_as_stand_in(text: [u8]) -> Bool {
+  end = text.skip(0, digits)
+  end > 0 and text[end..] == " lines sent".bytes
+}
+
+// A message that's logged may open with a stand-in's words. This follows the `later` lines as that
+// message's text, until something shows whether they are.
+fn text_goes_on(later: [Line]) -> Bool {
+  var as_text = Dialogue { stage: :dotted_message }, has_failed = false, is_in_doubt = false
+  for line in later {
+    if line is :connection { break }
+    :marked(side, text, _) = line else continue
+    if as_text.is_ended_by(side, text) { break }
+    as_text.add(side, text)
+    if not as_text.is_in_message() { return true }
+
+    if side == :server {
+      // In the middle of a text, a server can only refuse it once, and hang up.
+      reply = as_text.last_reply else continue
+      if reply.code < 400 or (has_failed and reply.code != 421) { return false }
+      if reply.is_last { has_failed = true }
+    } else if not commands.is_command(text) {
+      if not has_failed { return true }
+      is_in_doubt = true
+    } else if not has_failed and commands.parse(text) != :quit {
+      // A client that tires of waiting sends QUIT. Any other command may be text that was cut off.
+      is_in_doubt = true
+    }
+  }
+
+  is_in_doubt
+}
 
 pub fn Dialogue.add(edit self, side: Side, text: [u8]) {
   from text
@@ -100,6 +150,7 @@ fn Dialogue.answer(edit self, code: Code) {
 }
 
 fn Dialogue.read_line(edit self, text: [u8]) {
+  @is_data_last = false
   if @stage is :after_refusal
       and not text.trim().is_empty()
       and not commands.is_inconclusive(text) {
@@ -126,7 +177,11 @@ fn Dialogue.read_command(edit self, text: [u8]) {
   if text.trim().is_empty() { return @waiting.push_back(:blank_line) }
   @waiting.push_back(if commands.asks_for_greeting(text) { :asks_for_greeting } else { :other })
   match commands.parse(text) {
-    :start_data => @stage = :after_data
+    :start_data => {
+      @stage = :after_data
+      @is_data_last = true
+    }
+
     :start_chunk(some(chunk)) if chunk.size > 0 => @stage = :chunk(chunk.size)
     else => {}
   }

@@ -33,7 +33,11 @@ pub fn find_sessions(lines: [Line]) -> List<Span> {
     }
 
     spans[spans.size - 1].end = at + 1
-    dialogue.add(side, text)
+    if dialogue.is_at_stand_in(lines[at..]) {
+      dialogue.add_stand_in()
+    } else {
+      dialogue.add(side, text)
+    }
   }
 
   spans
@@ -46,6 +50,7 @@ pub data Part {
   is_broken: Bool,
   client: List<u8>,
   server: List<u8>,
+  stand_ins: Set<Size>,  // Where each one starts in the client's side.
 }
 
 pub fn split(lines: [Line]) -> List<Part> {
@@ -90,7 +95,8 @@ fn unbroken_part(lines: [Line], first_line: Size) -> Part {
   claim if result.is_broken { lines[result.lines.size] is not :marked(_, _, _) }
   claim terminates
 
-  var end = first_break(lines) else lines.size
+  (first_break, stand_ins) = follow(lines)
+  var end = first_break else lines.size
   loop {
     decreases end
 
@@ -101,6 +107,7 @@ fn unbroken_part(lines: [Line], first_line: Size) -> Part {
       is_broken: end < lines.size,
       client: marks.wire_of(kept, :client),
       server: marks.wire_of(kept, :server),
+      stand_ins,
     }
 
     // A shorter session may be read differently, so it has to be checked again.
@@ -108,17 +115,26 @@ fn unbroken_part(lines: [Line], first_line: Size) -> Part {
   }
 }
 
-fn first_break(lines: [Line]) -> Size? {
-  var dialogue = Dialogue()
+// Returns the first line that breaks the session off, and the offsets of the stand-ins before it.
+// It takes the whole session, since a text that's cut at the break could pass for a stand-in.
+fn follow(lines: [Line]) -> (Size?, Set<Size>) {
+  var dialogue = Dialogue(), stand_ins = Set<Size>(), offset: Size = 0
   for at, line in lines {
     match line {
+      :marked(_, _, _) if dialogue.is_at_stand_in(lines[at..]) => {
+        dialogue.add_stand_in()
+        stand_ins.add(offset)
+      }
+
       :marked(side, text, _) => dialogue.add(side, text)
       :remark if not dialogue.is_in_message() => {}
-      else => return at
+      else => return (at, stand_ins)
     }
+
+    offset += line.size_for(:client)
   }
 
-  none
+  (none, stand_ins)
 }
 
 // A message may be sent ahead of its 354, or without one, and then only the reader knows where it
@@ -162,14 +178,14 @@ fn inner_offsets(exchanges: [Exchange], client_size: Size) -> List<Bool> {
 pub data Reading { part: read Part, session: Session? }
 
 pub fn Part.read(self) -> Reading {
-  // A session is read from its own two sides alone, just as two files are. Those are always refused
-  // if the client sent nothing.
-  claim if not @client.is_empty() and session.read_session(@client, @server) returns _ {
-    result.session == session.read_session(@client, @server)
+  // A session is read from its own two sides alone, just as two files are but for its stand-ins.
+  // Those files are always refused if the client sent nothing.
+  claim if not @client.is_empty() and session.read_session(@client, @server, @stand_ins) returns _ {
+    result.session == session.read_session(@client, @server, @stand_ins)
   }
 
   if @is_only_greeting() { return Reading { part: self, session: Session {} } }
-  found = session.read_session(@client, @server) catch session.NotSmtp { .. } {
+  found = session.read_session(@client, @server, @stand_ins) catch session.NotSmtp { .. } {
     return Reading { part: self, session: none }
   }
 

@@ -1,4 +1,4 @@
-import ./helpers { wire }
+import ./helpers { unwire, wire }
 
 // Returns the first line of each session.
 fn starts(transcript: Str) -> List<Int> {
@@ -155,4 +155,103 @@ test "any other unmarked line ends the reading, but only between two lines of on
 
 test "the lines after a break still say where the next session begins" {
   expect starts("C: NOOP|wrapped|S: 250|C: STARTTLS|S: 220|C: QUIT|S: 221|S: 421") == [1, 8]
+}
+
+// Describes each message with its last reply, and then each warning. "#" is a stand-in's words.
+fn messages_in(transcript: Str) -> Text {
+  text = transcript.replace("#", "12 lines sent")
+  lines = marks.parse(text)
+  parts = split(lines)
+  readings = parts.map(part => part.read())
+  summary = summarize(readings)
+  described = summary.transactions.filter_map(transaction => {
+    message = try transaction.message
+    bytes = unwire(message.bytes).replace("12 lines sent", "#")
+    reply = message.replies[message.replies.size - 1]
+    code = if reply is some(answer) { "{answer.code}" } else { "?" }
+    if message.is_logged { "[{bytes}] {code}" } else { "left out {code}" }
+  })
+
+  (described + summary.warnings.map(it => "{it.kind} at {it.line}")).join(", ")
+}
+
+// The lines start at the transcript's third.
+fn after_354(lines: Str) -> Text { messages_in(wire("C: DATA|S: 354|{lines}")) }
+
+test "a stand-in has any of the client's marks, and any number" {
+  line = "{each("C:", " ->", " ~>")} {each("0", "1", "007", "9".repeat(30))} lines sent"
+  expect after_354("{line}|S: 250") == "left out 250"
+}
+
+test "a line that's spelled any other way is text" {
+  line = each(
+    "1 line sent",
+    "1 Lines sent",
+    " lines sent",
+    "1  lines sent",
+    "-1 lines sent",
+    " #",
+    "# ",
+    "#.",
+  )
+  expect after_354("C: {line}|S: 250") == "[{line}|] 250, cut_message at 3"
+}
+
+test "so is one that isn't the first after a DATA and its 354" {
+  expect after_354("C: {each("hi", "DATA")}|C: #|S: 250").ends_with("|#|] 250, cut_message at 3")
+  expect messages_in(wire("C: DATA|C: hi|S: 354|C: #|S: 250")) == "[hi|#|] 250, cut_message at 2"
+  expect messages_in(wire("C: DATA|C: #|S: 354|S: 250")) == "[#|] 250, cut_message at 2"
+  expect messages_in(wire("C: DATA|S: 554|C: #")).starts_with("[#|] 554")
+  expect messages_in(wire("C: BDAT 15 LAST|C: #|S: 250")) == "[#|] 250"
+}
+
+test "a stand-in with no reply has a warning at its line" {
+  rest = each("", "|*** Timeout|C: QUIT|*** Timeout", "|S: 220|C: NOOP|S: 250")
+  expect after_354("C: #{rest}") == "left out ?, no_reply at 3"
+  expect after_354("C: #|Connected to mx|C: .") == "left out ?, no_reply at 3, not_smtp at 5"
+  expect messages_in("C: DATA\nS: 354\nC: #") == "left out ?, no_reply at 3"
+}
+
+test "a remark is skipped after a stand-in, and other unmarked lines end the reading" {
+  remark = each(remarks)
+  expect after_354("C: #|{remark}|S: 250-a|{remark}|S: 250 b") == "left out 250"
+  expect after_354("C: #|wrapped|S: 250") == "left out ?, no_reply at 3, no_mark at 4"
+  expect after_354("{remark}|C: #|S: 250") == after_354("{remark}|C: hi|C: .|S: 250")
+}
+
+test "commands follow a stand-in, even ahead of its reply" {
+  code = each(250, 451, 554)
+  rest = each(
+    "S: {code}|C: STARTTLS|S: 220|C: DATA|S: 354",
+    "S: {code}|C: TURN|S: 502|C: DATA|S: 354",
+    "C: MAIL FROM:<a>|C: DATA|S: {code}-a|S: {code} b|S: 250|S: 354",
+  )
+  expect after_354("C: #|{rest}|C: hi|C: .|S: 250") == "left out {code}, [hi|] 250"
+  expect after_354("C: #|C: QUIT|S: {code}|S: 221") == "left out {code}"
+  expect after_354("C: #|S: 421|C: RSET|C: QUIT") == "left out 421"
+}
+
+test "a logged message may open with a stand-in's words" {
+  text = each("", "hi|", "|", "#|", "QUIT|", "RCPT TO:<x>|DATA|", "BDAT 0 LAST|")
+  sent = "#|{text}.".replace("|", "|C: ")
+  expect after_354("C: {sent}|S: 250|C: QUIT|S: 221") == "[#|{text}] 250"
+}
+
+test "it's still text if the server fails it before the lone dot" {
+  expect after_354("C: #|S: 552-a|S: 552 b|C: RCPT TO:<x>|C: DATA|C: .")
+    == "[#|RCPT TO:<x>|DATA|] 552"
+  expect after_354("C: #|S: 552|S: 421|C: QUIT|C: .") == "[#|QUIT|] 552"
+  expect after_354("C: #|S: 421|C: hi") == "[#|hi|] 421, cut_message at 3"
+}
+
+test "or if it's cut off, whatever the next session holds" {
+  line = each("hi", "RCPT TO:<x>")
+  next = each("", "|S: 220|C: NOOP|S: 250", "|Connected to mx|C: NOOP|S: 250")
+  expect after_354("C: #|C: {line}{next}") == "[#|{line}|] ?, cut_message at 3, no_reply at 3"
+  expect after_354("C: #|C: {line}|S: 421|S: 554") == "[#|{line}|] 421, cut_message at 3"
+}
+
+test "or if an unmarked line breaks it off just after those words" {
+  expect after_354("C: #|{each("", "=== a", "wrapped")}|C: QUIT|C: .|S: 250")
+    == "[#|] ?, cut_message at 3, no_reply at 3, no_mark at 4"
 }

@@ -1,0 +1,162 @@
+// These tests run the real main on transcripts that leave out a message's text.
+import server/scenarios { CommandResult, read_file, run_command, write_file }
+import ./helpers { wire }
+import ./main as program
+
+fn with_lf(lines: Str) -> Text { lines.replace("|", "\n") + "\n" }
+
+// Expects this table with no warning, and no file but the `saved` ones.
+fn expect_sound(log: Str, table: Str, saved: [(Str, Str)] = []) {
+  scenarios.run(program.main, autostart: false, files: [("log", log)], () => {
+    expect run_command("--transcript log out") == CommandResult { stdout: table }
+    for number in 1..=3 {
+      for name in ["message-00{number}.eml", "message-00{number}.partial"] {
+        expect read_file("out/{name}") == saved.first_where(it => it.0 == name)?.1
+      }
+    }
+  })
+}
+
+test "a stand-in is a finished message, and has no file" with scenarios {
+  log = "=== Trying mx:25...|=== Connected to mx.|<-  220 mx ESMTP| -> EHLO pc|<-  250-mx|"
+    + "<-  250 PIPELINING| -> MAIL FROM:<s@x>|<-  250 Ok| -> RCPT TO:<ann@x>|<-  250 Ok|"
+    + " -> RCPT TO:<bob@x>|<** 550 No such user| -> DATA|<-  354 Go ahead| -> 12 lines sent|"
+    + "<-  250 Queued as 4F2A1| -> QUIT|<-  221 Bye|=== Connection closed with remote host."
+  table = """
+    Session 1, at line 3
+    Extensions offered: PIPELINING
+
+    Message 1 from <s@x>: the text wasn't logged
+      RECIPIENT  OUTCOME    STAGE    REPLY
+      <ann@x>    accepted   message  250 Queued as 4F2A1
+      <bob@x>    refused    address  550 No such user
+      Accepted for 1 of 2 recipients, 1 refused.
+
+    """
+  expect_sound(with_lf(log), table)
+}
+
+test "a stand-in under TLS takes a multiline refusal" with scenarios {
+  log = "<-  220 mx| -> EHLO pc|<-  250-mx|<-  250 STARTTLS| -> STARTTLS|<-  220 Ready|"
+    + "=== TLS started with cipher TLSv1.3| ~> EHLO pc|<~  250-mx|<~  250 PIPELINING|"
+    + " ~> MAIL FROM:<s@x>| ~> RCPT TO:<ann@x>| ~> RCPT TO:<bob@x>| ~> DATA|<~  250 Ok|"
+    + "<~  250 Ok|<~* 452 Mailbox full|<~  354 Go ahead| ~> 20480 lines sent|<~* 552-Too big.|"
+    + "<~* 552 The limit is 1 MB.| ~> QUIT|<~  221 Bye"
+  table = """
+    Session 1, at line 1
+    Extensions offered: STARTTLS
+    Extensions offered later: PIPELINING
+
+    Message 1 from <s@x>: the text wasn't logged
+      RECIPIENT  OUTCOME    STAGE    REPLY
+      <ann@x>    refused    message  552 Too big. The limit is 1 MB.
+      <bob@x>    deferred   address  452 Mailbox full
+      Accepted for 0 of 2 recipients, 1 deferred, 1 refused.
+
+    """
+  expect_sound(with_lf(log), table)
+}
+
+test "a logged message keeps its number between two stand-ins" with scenarios {
+  log = "S: 220 mx|C: EHLO pc|S: 250 mx|C: MAIL FROM:<s@x>|S: 250 Ok|C: RCPT TO:<ann@x>|"
+    + "S: 250 Ok|C: DATA|S: 354 Go ahead|C: 1 lines sent|S: 250 Queued as A|C: MAIL FROM:<s@x>|"
+    + "S: 250 Ok|C: RCPT TO:<bob@x>|S: 250 Ok|C: DATA|S: 354 Go ahead|C: hi|C: .|"
+    + "S: 250 Queued as B|C: MAIL FROM:<s@x>|S: 250 Ok|C: RCPT TO:<cy@x>|S: 250 Ok|C: DATA|"
+    + "S: 354 Go ahead|C: 7 lines sent|S: 250 Queued as C|C: QUIT|S: 221 Bye"
+  table = """
+    Session 1, at line 1
+    Extensions offered: none
+
+    Message 1 from <s@x>: the text wasn't logged
+      RECIPIENT  OUTCOME    STAGE    REPLY
+      <ann@x>    accepted   message  250 Queued as A
+      Accepted for 1 of 1 recipient.
+
+    Message 2 from <s@x>: message-002.eml, 4 bytes
+      RECIPIENT  OUTCOME    STAGE    REPLY
+      <bob@x>    accepted   message  250 Queued as B
+      Accepted for 1 of 1 recipient.
+
+    Message 3 from <s@x>: the text wasn't logged
+      RECIPIENT  OUTCOME    STAGE    REPLY
+      <cy@x>     accepted   message  250 Queued as C
+      Accepted for 1 of 1 recipient.
+
+    """
+  expect_sound(wire(log), table, [("message-002.eml", "hi\r\n")])
+}
+
+test "a note after a stand-in is skipped, and the numbers run on" with scenarios {
+  log = "=== Connected to mx.|<-  220 mx| -> EHLO pc|<-  250 mx| -> MAIL FROM:<s@x>|<-  250 Ok|"
+    + " -> RCPT TO:<ann@x>|<-  250 Ok| -> DATA|<-  354 Go ahead| -> 9 lines sent|"
+    + "=== response in 0.412s|<** 451 Greylisted| -> QUIT|<-  221 Bye|=== Connected to mx.|"
+    + "<-  220 mx| -> EHLO pc|<-  250 mx| -> MAIL FROM:<s@x>|<-  250 Ok| -> RCPT TO:<ann@x>|"
+    + "<-  250 Ok| -> DATA|<-  354 Go ahead| -> 9 lines sent|=== response in 0.412s|"
+    + "<-  250 Queued as 7C3B9| -> QUIT|<-  221 Bye"
+  table = """
+    Session 1, at line 2
+    Extensions offered: none
+
+    Message 1 from <s@x>: the text wasn't logged
+      RECIPIENT  OUTCOME    STAGE    REPLY
+      <ann@x>    deferred   message  451 Greylisted
+      Accepted for 0 of 1 recipient, 1 deferred.
+
+    Session 2, at line 17
+    Extensions offered: none
+
+    Message 2 from <s@x>: the text wasn't logged
+      RECIPIENT  OUTCOME    STAGE    REPLY
+      <ann@x>    accepted   message  250 Queued as 7C3B9
+      Accepted for 1 of 1 recipient.
+
+    """
+  expect_sound(with_lf(log), table)
+}
+
+test "a 421 answers a stand-in, and the next session is read" with scenarios {
+  log = "S: 220 mx|C: EHLO pc|S: 250 mx|C: MAIL FROM:<s@x>|S: 250 Ok|C: RCPT TO:<ann@x>|"
+    + "S: 250 Ok|C: DATA|S: 354 Go ahead|C: 9 lines sent|S: 421 Shutting down|S: 220 mx|"
+    + "C: EHLO pc|S: 250 mx|C: MAIL FROM:<s@x>|S: 250 Ok|C: RCPT TO:<ann@x>|S: 250 Ok|C: DATA|"
+    + "S: 354 Go ahead|C: 9 lines sent|S: 250 Queued as D|C: QUIT|S: 221 Bye"
+  table = """
+    Session 1, at line 1
+    Extensions offered: none
+
+    Message 1 from <s@x>: the text wasn't logged
+      RECIPIENT  OUTCOME    STAGE    REPLY
+      <ann@x>    deferred   message  421 Shutting down
+      Accepted for 0 of 1 recipient, 1 deferred.
+
+    Session 2, at line 12
+    Extensions offered: none
+
+    Message 2 from <s@x>: the text wasn't logged
+      RECIPIENT  OUTCOME    STAGE    REPLY
+      <ann@x>    accepted   message  250 Queued as D
+      Accepted for 1 of 1 recipient.
+
+    """
+  expect_sound(with_lf(log), table)
+}
+
+test "two files have no stand-ins" with scenarios {
+  client = "EHLO pc|MAIL FROM:<s@x>|RCPT TO:<ann@x>|DATA|12 lines sent|QUIT"
+  server = "220 mx|250 mx|250 Ok|250 Ok|354 Go ahead|250 Queued|221 Bye"
+  table = """
+    Extensions offered: none
+
+    Message 1 from <s@x>: message-001.partial, 21 bytes
+      RECIPIENT  OUTCOME    STAGE    REPLY
+      <ann@x>    unknown    message  -
+      Accepted for 0 of 1 recipient, 1 unknown.
+
+    """
+  scenarios.run(program.main, autostart: false, () => {
+    write_file("client", wire(client))
+    write_file("server", wire(server))
+    result = run_command("client server out")
+    expect result.exit_code == 1 and result.stdout == table and result.stderr.contains("middle")
+    expect read_file("out/message-001.partial") == "12 lines sent\r\nQUIT\r\n"
+  })
+}
