@@ -120,7 +120,7 @@ Stand-ins
 - A stand-in is the client's first line after DATA, comes after the 354, and is one or more digits, a
   space and `lines sent`, with nothing else but any line end. It's a finished message with no text.
 - A logged message may open with the same words, and rules 2 and 3 then outrank 13 and 14. So the
-  line is text if the client sends anything but commands before the server's next reply.
+  line is text if the client sends anything but commands and chunks before the server's next reply.
 - A server may refuse or hang up in the middle of a text, so only a reply below 400, or a second one
   that isn't a 421, shows that the message is over. The line is text if a lone dot comes before that.
 - If the session ends with neither, the line is a stand-in only if the client sent nothing but QUIT

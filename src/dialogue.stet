@@ -69,7 +69,8 @@ fn is_spelled_as_stand_in(text: [u8]) -> Bool {
 // A message that's logged may open with a stand-in's words. This follows the `later` lines as that
 // message's text, until something shows whether they are.
 fn text_goes_on(later: [Line]) -> Bool {
-  var as_text = Dialogue { stage: :dotted_message }, has_failed = false, is_in_doubt = false
+  var as_text = Dialogue { stage: :dotted_message }, has_failed = false, has_chunk = false
+  var is_in_doubt = false
   for line in later {
     if line is :connection { break }
     :marked(side, text, _) = line else continue
@@ -83,11 +84,12 @@ fn text_goes_on(later: [Line]) -> Bool {
       if reply.code < 400 or (has_failed and reply.code != 421) { return false }
       if reply.is_last { has_failed = true }
     } else if not commands.is_command(text) {
-      if not has_failed { return true }
+      if not has_failed and not has_chunk { return true }
       is_in_doubt = true
     } else if not has_failed and commands.parse(text) != :quit {
       // A client that tires of waiting sends QUIT. Any other command may be text that was cut off.
       is_in_doubt = true
+      if commands.parse(text) is :start_chunk(_) { has_chunk = true }
     }
   }
 

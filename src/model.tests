@@ -103,6 +103,12 @@ table Opening     | code: Int {
 
 data Script { opening: Opening = :extended, plans: List<Plan>, has_lf_alone: Bool }
 
+// What a log shows of a message that follows DATA.
+type Logging =
+  | in_full
+  | left_out
+  | lookalike  // It's there in full, and opens with a stand-in's words.
+
 // A reply, with its lines joined as the table shows them. No two in a session have the same text.
 data Said { code: Int, quoted: Text }
 
@@ -133,6 +139,7 @@ data Body { start: Size, end: Size, reply_count: Size = 0 }
 type Play {
   eol: Text,
   splits_line_ends: Bool,  // Whether a chunk may end between a CR and its LF.
+  logging: List<Logging>,  // For the first transactions. Any others are logged in full.
   client: List<u8> = [],
   replies: List<Text> = [],
   offers: List<Text> = [],
@@ -192,9 +199,14 @@ fn Play.offer(edit self, keywords: Str) {
 }
 
 // After a 421 the client goes on with all that it doesn't need a go-ahead for.
-fn play(script: Script, hang_up_at: Int? = none, splits_line_ends: Bool = true) -> Play {
+fn play(
+  script: Script,
+  hang_up_at: Int? = none,
+  splits_line_ends: Bool = true,
+  logging: [Logging] = [],
+) -> Play {
   eol = if script.has_lf_alone { "\n" } else { "\r\n" }
-  var played = Play { eol, hang_up_at, splits_line_ends }
+  var played = Play { eol, hang_up_at, splits_line_ends, logging }
   _ = played.reply(220, ["ready"])
   if played.say("EHLO pc", script.opening.code).code >= 500 {
     if played.say("HELO pc", 250).is_success() { played.offer("") }
@@ -285,14 +297,23 @@ fn Play.send_data(
   edit self,
   number: Int,
   line: Str,
-  message: Str,
+  planned: Str,
   go_ahead: Answer,
   last: Answer,
 ) -> Fate {
   to_data = @say(line, go_ahead.code_if_yes(354))
   if to_data.code != 354 { return to_data.settles("message") }
-  @saved.push(Saved { number, bytes: message.bytes, is_finished: true })
+  logging = @logging.get(number - 1) else Logging.in_full
+  stand_in = "{planned.lines().size} lines sent"
   start = @client.size
+  if logging == :left_out {
+    @bodies.push(Body { start, end: start + stand_in.size, reply_count: @replies.size })
+    @is_in_transaction = false
+    return @say(stand_in, last.code_if_yes(250)).settles("message")
+  }
+
+  message = if logging == :lookalike { "{stand_in}{@eol}{planned}" } else { Text(planned) }
+  @saved.push(Saved { number, bytes: message.bytes, is_finished: true })
   @client.extend("{@eol}{message}".replace("{@eol}.", "{@eol}..")[@eol.size..])
   @bodies.push(Body { start, end: @client.size + ".{@eol}".size, reply_count: @replies.size })
   @is_in_transaction = false
@@ -375,7 +396,7 @@ fn Found.add_transactions(edit self, all: [transactions.Transaction]) {
       @rows.push(Row { number, sender, address: verdict.address, fate: fate_in(verdict) })
     }
 
-    if transaction.message is some(message) {
+    if transaction.message is some(message) and message.is_logged {
       @saved.push(Saved { number, bytes: message.bytes, is_finished: message.is_finished })
     }
   }
@@ -609,7 +630,7 @@ data Entry { is_client: Bool, text: Text, is_in_message: Bool }
 
 // A transcript can't show a bare LF, so the lines that have one give way to others, and no chunk
 // starts with one.
-fn Try.played(self, hang_up_at: Int? = none) -> Play {
+fn Try.played(self, hang_up_at: Int? = none, logging: [Logging] = []) -> Play {
   var plans = copy @plans
   for edit plan in plans {
     for edit line in plan.lines {
@@ -621,6 +642,7 @@ fn Try.played(self, hang_up_at: Int? = none) -> Play {
     Script { opening: @opening, plans, has_lf_alone: false },
     hang_up_at,
     splits_line_ends: false,
+    logging: logging,
   )
 }
 
@@ -762,6 +784,58 @@ test "a transcript's sessions give every outcome and every message" (first: Try,
   }
 }
 
+// A stand-in follows its 354, so the client has to wait for that. If it waits for nothing else,
+// a lone dot or an odd command ahead of the stand-in's reply would make that line text (NOTES.md).
+fn Try.with_room_for_stand_ins(self) -> Try {
+  if @pace == :in_turn { return self }
+  var plans = copy @plans
+  for edit plan in plans {
+    plan.lingers = false
+    if plan.before is :unknown_command { plan.before = :nothing }
+    if plan.method is :with_data(spelling, go_ahead) {
+      if spelling == :sloppy { plan.method = :with_data(:usual, go_ahead) }
+    } else {
+      plan.lines.retain(line => line is not :dot | :dots)
+    }
+  }
+
+  Try { ..self, plans, pace: :batched }
+}
+
+test "a text that's left out changes no row, and no other message" (
+  first: Try,
+  second: Try,
+  logging: [Logging; 8],
+) {
+  attempts = [first.with_room_for_stand_ins(), second.with_room_for_stand_ins()]
+  var logger = Logger {}
+  for attempt in attempts {
+    logger.add(attempt, attempt.played(logging: logging).entries(attempt.pace))
+  }
+
+  unpacked = logger.unpack()
+  expect unpacked.map(it => it.first_line) == logger.expected.map(it => it.first_line)
+  for at, attempt in attempts {
+    found = unpacked[at].found
+    with_text = attempt.played()
+    expect found.rows == with_text.rows and found.offers == with_text.offers
+    expect found.saved == attempt.played(logging: logging).saved
+    expect found.warnings == with_text.doubts.map(_ => problems.Kind.maybe_delivered)
+  }
+}
+
+test "a text that opens with a stand-in's words is read as two files would be" (
+  first: Try,
+  second: Try,
+) {
+  entries = first.played(logging: first.plans.map(_ => Logging.lookalike)).entries(first.pace)
+  text = if Sim.below(3) == 0 { "wrapped" } else { sim.one_of(remarks) }
+  var logger = Logger {}
+  logger.add(first, entries, (1 + Sim.below(entries.size), text))
+  logger.add(second, second.played().entries(second.pace))
+  expect logger.unpack() == logger.expected
+}
+
 test "a session that's dropped or hung up on leaves the next one as it is" (
   first: Try,
   second: Try,
@@ -797,9 +871,13 @@ test "an unmarked line is skipped, or ends the reading of its own session" (
   expect logger.unpack() == logger.expected
 }
 
-test "no damaged byte in a transcript makes the program panic" (attempt: Try, byte: u8) {
+test "no damaged byte in a transcript makes the program panic" (
+  attempt: Try,
+  logging: List<Logging>,
+  byte: u8,
+) {
   var logger = Logger {}
-  logger.add(attempt, attempt.played().entries(attempt.pace))
+  logger.add(attempt, attempt.played(logging: logging).entries(attempt.pace))
   var text = logger.lines.join("\n").into_bytes()
   text[Sim.below(text.size)] = byte
   lines = marks.parse(text)

@@ -228,6 +228,7 @@ test "commands follow a stand-in, even ahead of its reply" {
   )
   expect after_354("C: #|{rest}|C: hi|C: .|S: 250") == "left out {code}, [hi|] 250"
   expect after_354("C: #|C: QUIT|S: {code}|S: 221") == "left out {code}"
+  expect after_354("C: #|C: BDAT 4 LAST|C: hi|S: {code}|S: 250") == "left out {code}, [hi|] 250"
   expect after_354("C: #|S: 421|C: RSET|C: QUIT") == "left out 421"
 }
 
@@ -242,6 +243,10 @@ test "it's still text if the server fails it before the lone dot" {
     == "[#|RCPT TO:<x>|DATA|] 552"
   expect after_354("C: #|S: 552|S: 421|C: QUIT|C: .") == "[#|QUIT|] 552"
   expect after_354("C: #|S: 421|C: hi") == "[#|hi|] 421, cut_message at 3"
+}
+
+test "or if its lone dot was lost" {
+  expect after_354("C: #|C: hi|S: 250") == "[#|hi|] 250, cut_message at 3"
 }
 
 test "or if it's cut off, whatever the next session holds" {
