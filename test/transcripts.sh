@@ -42,3 +42,20 @@ awk 'BEGIN {
 }' | { printf 'S: 220\n'; cat; } > log
 timeout 60 "$PROGRAM" --transcript log batched > table
 printf 'Session 1, at line 1\nNo messages were found.\n' | cmp - table
+
+# One session with 200,000 stand-ins, and then a message of a million commands that opens with one.
+awk 'BEGIN {
+  for (i = 1; i <= 200000; i++) {
+    printf " -> RCPT TO:<%d>\n<-  250 ok\n -> DATA\n<-  354 go\n -> %d lines sent\n", i, i
+    printf "=== response in 0.1s\n%s\n", i % 2 ? "<-  250 queued" : "<** 451 later"
+  }
+  printf " -> DATA\n<-  354 go\n -> 3 lines sent\n"
+  for (i = 0; i < 1000000; i++) printf " -> RSET\n"
+  printf " -> .\n<-  250 queued\n"
+}' > log
+timeout 60 "$PROGRAM" --transcript log left_out > table
+test "$(grep -c ": the text wasn't logged$" table)" = 200000
+test "$(grep -c ' accepted ' table)" = 100000
+test "$(grep -c ' deferred ' table)" = 100000
+test "$(ls -A left_out)" = message-200001.eml
+test "$(wc -l < left_out/message-200001.eml)" -eq 1000001
