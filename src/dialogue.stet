@@ -8,6 +8,7 @@ import ./commands
 import ./marks { Line }
 import ./problems { Side }
 import ./replies { Code, ReplyLine }
+import ./transcript_spec { counts_lines }
 
 // Something that the client has sent, and that's waiting for its reply.
 type Turn = blank_line | asks_for_greeting | other
@@ -49,6 +50,8 @@ pub fn Dialogue.is_in_message(self) -> Bool { @stage is :dotted_message | :chunk
 
 // Whether the first of these lines, which is the next to be added, stands for a whole message.
 pub fn Dialogue.is_at_stand_in(self, rest: [Line]) -> Bool {
+  claim if result { rest.size > 0 and counts_lines(rest[0]) }
+
   @stage is :dotted_message
     and @is_data_last
     and rest.first() is some(:marked(:client, text, _))

@@ -60,9 +60,13 @@ fn read_input(file: cli.File) -> List<u8> {
 const owner_only = 0o600
 
 fn save_messages(path: Path, all: [Transaction]) {
-  claim before io.Folder.save_new(_, _, bytes, mode, _) {
-    mode == 0o600 and any transaction in all {
-      transaction.message is some(message) and message.is_logged and message.bytes == bytes
+  // Only a text that was logged is saved, and under its own transaction's number.
+  claim before io.Folder.save_new(_, name, bytes, mode, _) {
+    mode == 0o600 and any at, transaction in all {
+      transaction.message is some(message)
+        and message.is_logged
+        and message.bytes == bytes
+        and name == report.file_name(at + 1, message)
     }
   }
 

@@ -6,7 +6,7 @@ import ./problems { Problem, Side }
 import ./replies
 import ./session { Exchange, Session }
 import ./transactions { Transaction }
-import ./transcript_spec { end_of, has_no_hole, has_own_sides, sent_by }
+import ./transcript_spec { are_counts, end_of, has_no_hole, has_own_sides, sent_by }
 import ./warnings
 
 // A session's lines are `start..end`, counting from 0. The first and the last of them are marked.
@@ -81,6 +81,11 @@ pub fn split(lines: [Line]) -> List<Part> {
     if part.read().session is some(found) { has_no_hole(part.lines, found.exchanges) }
   }
 
+  // No other words are ever taken for a stand-in.
+  claim every at, span in find_sessions(lines) {
+    are_counts(result[at].stand_ins, lines[span.start..span.end])
+  }
+
   find_sessions(lines).map(span => unbroken_part(lines[span.start..span.end], span.start + 1))
 }
 
@@ -90,6 +95,8 @@ fn unbroken_part(lines: [Line], first_line: Size) -> Part {
   claim result.is_broken == (result.lines.size < lines.size) and has_own_sides(result)
   claim every line in result.lines { line is :marked(_, _, _) | :remark }
   claim if result.read().session is some(found) { has_no_hole(result.lines, found.exchanges) }
+
+  claim are_counts(result.stand_ins, lines)
 
   // A session is only ever broken off at an unmarked line.
   claim if result.is_broken { lines[result.lines.size] is not :marked(_, _, _) }
@@ -118,8 +125,15 @@ fn unbroken_part(lines: [Line], first_line: Size) -> Part {
 // Returns the first line that breaks the session off, and the offsets of the stand-ins before it.
 // It takes the whole session, since a text that's cut at the break could pass for a stand-in.
 fn follow(lines: [Line]) -> (Size?, Set<Size>) {
+  claim if result.0 is some(at) { at < lines.size and lines[at] is not :marked(_, _, _) }
+  claim every line in lines[..result.0 else lines.size] { line is :marked(_, _, _) | :remark }
+  claim are_counts(result.1, lines)
+
   var dialogue = Dialogue(), stand_ins = Set<Size>(), offset: Size = 0
   for at, line in lines {
+    invariant offset == sent_by(:client, lines[..at]).size
+    invariant are_counts(stand_ins, lines)
+
     match line {
       :marked(_, _, _) if dialogue.is_at_stand_in(lines[at..]) => {
         dialogue.add_stand_in()

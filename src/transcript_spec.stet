@@ -27,6 +27,24 @@ pub spec fn has_own_sides(part: Part) -> Bool {
   part.client == sent_by(:client, part.lines) and part.server == sent_by(:server, part.lines)
 }
 
+// Whether this is one or more digits, a space and "lines sent", from the client.
+pub spec fn counts_lines(line: Line) -> Bool {
+  :marked(:client, text, _) = line else return false
+  end = text.size - " lines sent".size
+  end > 0
+    and text[end..] == " lines sent".bytes
+    and every byte in text[..end] { '0' <= byte <= '9' }
+}
+
+// Whether each of these offsets in the client's side is the start of such a line.
+pub spec fn are_counts(offsets: Set<Size>, lines: [Line]) -> Bool {
+  every offset in offsets {
+    any at, line in lines {
+      counts_lines(line) and offset == sent_by(:client, lines[..at]).size
+    }
+  }
+}
+
 // Whether no unmarked line falls within anything that the client sent, such as a message or a
 // chunk.
 pub spec fn has_no_hole(lines: [Line], exchanges: [Exchange]) -> Bool {
