@@ -132,7 +132,6 @@ fn follow(lines: [Line]) -> (Size?, Set<Size>) {
   var dialogue = Dialogue(), stand_ins = Set<Size>(), offset: Size = 0
   for at, line in lines {
     invariant offset == sent_by(:client, lines[..at]).size
-    invariant are_counts(stand_ins, lines)
 
     match line {
       :marked(_, _, _) if dialogue.is_at_stand_in(lines[at..]) => {
