@@ -1,7 +1,9 @@
 # Notes
 
 ## Open questions
-None.
+- Should a blank, `===` or `***` line between the 354 and a stand-in be skipped? For now only one
+  after the stand-in is. One before it breaks the session off, as it would before a text (rule 13).
+  The stand-in is then never read, so there are warnings and an empty `.partial` file.
 
 ## Rules that must always hold
 1. Nobody is shown as accepted unless the server accepted both their address and the finished

@@ -2,8 +2,8 @@
 // an unmarked line stands inside a message, and whether a line stands in for a message's text.
 //
 // The reader in session.stet can't do this, since it looks ahead, and needs to know where both
-// sides end. Nor does it see which of the two sides' lines came first. No row and no saved byte is
-// taken from here.
+// sides end. Nor does it see which side's line came first. No row and no saved byte is taken from
+// here.
 import ./commands
 import ./marks { Line }
 import ./problems { Side }
@@ -45,7 +45,7 @@ pub fn Dialogue.is_ended_by(self, side: Side, text: [u8]) -> Bool {
   }
 }
 
-// Whether there's been a 354 or a BDAT, and not yet the lone dot or the chunk's end.
+// Whether there's been a 354 or a BDAT, and not yet the message's or the chunk's end.
 pub fn Dialogue.is_in_message(self) -> Bool { @stage is :dotted_message | :chunk(_) }
 
 // Whether the first of these lines, which is the next to be added, stands for a whole message.
@@ -59,7 +59,7 @@ pub fn Dialogue.is_at_stand_in(self, rest: [Line]) -> Bool {
     and not text_goes_on(rest[1..])
 }
 
-// Takes the place of `add` for such a line.
+// Takes the place of `add` for such a line, which ends its message as a lone dot would.
 pub fn Dialogue.add_stand_in(edit self) { @add(:client, ".") }
 
 const digits = ascii_set("0123456789")
