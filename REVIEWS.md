@@ -96,3 +96,79 @@ Each of these was seen, and follows README.md or NOTES.md, but could hurt a user
 In a copy, these slips were made together, and `stet prove` still passed: skipping every unmarked
 line, missing `Connected to `, giving files the wrong numbers, and dropping all of the reader's
 warnings. The program does none of that. The next commit says in README.md that they're only tested.
+
+## 2027-01-07, a second look, at 3a7bba1
+
+One more bug was found. The code hasn't changed since the review above, so its bug and its gaps stand.
+Again, `|` stands for a line end.
+
+### What was tried
+- Sessions recorded from real clients: Python's smtplib, curl and Perl's Net::SMTP. All the rows were
+  right. For the saved bytes, see the first gap below.
+- 12,000 generated sessions of a client that sends commands in any order, against the state of a
+  separate model server, each as two files and as a transcript. Half allowed chunks that end in the
+  middle of a line. No pair of files failed. Six transcripts did, all with such a chunk and a 500 to 502.
+- By hand: a 421 that doesn't close the session, interleaved sessions, PROXY, PRDR, odd chunk counts,
+  control characters, UTF-16, wrong or repeated arguments, and the program's own output as its input.
+- A save that runs out of room or is killed never left a short `.eml`. A 4.4 GB message took 5 s and
+  twice its size in memory. Runs of 200,000 notes, blank lines, retries, refused stand-ins or broken
+  sessions took at most 1.4 s each.
+
+### Bug: in a transcript, a refused message can be shown as accepted after a chunk that ends mid-line
+Run `--transcript` on this whole and sound session, whose first chunk is just the two bytes `he`:
+
+    S: 220 mx
+    C: EHLO pc
+    S: 250-mx
+    S: 250 CHUNKING
+    C: MAIL FROM:<s@x>
+    S: 250 ok
+    C: RCPT TO:<ann@x>
+    S: 250 ok
+    C: BDAT 2
+    C: he
+    S: 250 2 octets
+    C: BDAT 5 LAST
+    C: llo
+    S: 500 line too long
+    C: RSET
+    S: 250 flushed
+    S: 421 idle too long
+
+**The right answer** is that Ann is `refused`, at the message, with the 500 (SPEC.md, and rules 1 and
+4). The program says so for the two files of the bytes that were really sent, and for this transcript
+if the 500 is a 550. No line or reply is missing, so README.md's words on damage don't apply. NOTES.md
+lets a blank line take a 500 to 502, but the client sent none and the transcript shows none.
+
+**What it did:** `<ann@x>  accepted  message  250 flushed`, **with no warning and exit code 0**.
+
+If `C: QUIT|S: 221 bye` replaces the 421, Ann is `unknown`, the extensions aren't shown, and a warning
+blames the 221. A message that was accepted is lost in the same way. After Ann's 250, put
+`C: BDAT 2 LAST|C: he|S: 250 queued|C: MAIL FROM:<bad>|S: 501 bad sender|C: QUIT|S: 221 bye`. She should
+be `accepted` with exit code 0, and is `unknown` with exit code 1.
+
+It takes a chunk that ends in the middle of a line, as chunks of a fixed size usually do, and a 500,
+501 or 502 to the next command. The false `accepted` with no warning also takes a closing 421.
+
+### For the owner to decide
+Each of these was seen, and could be what you want, but could hurt a user. The worst is first.
+
+1. **Dots that were doubled after a bare LF stay doubled, with exit code 0.** Python's
+   `sendmail(sender, recipients, message.as_bytes())` sends such lines. From its two files, the line
+   `./configure` is saved as `../configure`, and `.` as `..`. That follows RFC 5321 and a test pins it,
+   but rule 3 and README.md promise the message as it was written, and README.md warns of a bare LF only
+   for transcripts. Undoing them isn't safe either, since curl sends bare LFs and doesn't double the
+   dots after them. Should a dot after a bare LF get a warning (rule 5)?
+2. **A 421 that doesn't close the session can split a transcript's batch.** If two batched RCPTs get
+   `S: 421 later|S: 554 no bob`, and QUIT gets its 221, Bob is `deferred` with Ann's 421, a second
+   session is listed, and the exit code is 0. He's `refused` in two files, or with no batching. If a
+   third recipient then gets the message, she's `deferred` too, and it isn't saved, with a warning.
+   RFC 5321 has the server close after a 421, so this will be rare.
+3. **A line after QUIT can remove a delivered message.** After a refused DATA and RSET, Bob's message
+   is sent as a chunk and accepted. If a second `QUIT` follows the 221, Bob isn't listed and his message
+   isn't saved. There are warnings, but every reply up to the 221 fitted its command.
+4. **Two connections that write to one log at once can swap their outcomes.** With
+   `C: RCPT TO:<ann@x>|C: RCPT TO:<bob@x>|S: 250 bob ok|S: 550 no ann`, Ann is `accepted`. The only
+   warning was about the second QUIT. README.md doesn't say that sessions mustn't overlap.
+5. **A second `--transcript FILE FOLDER` silently replaces the first.** The first file isn't read, and
+   the exit code is 0.
