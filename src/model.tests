@@ -18,6 +18,7 @@ table Answer | code: Int {
   forwarded  | 251
   later      | 451
   no         | 550
+  garbled    | 500
 }
 
 // Text that could be mistaken for part of the protocol.
@@ -623,10 +624,16 @@ data Try {
   style: Style,
   is_announced: Bool,  // Whether a "Connected to" line comes first.
   has_remarks: Bool,
+  ends_chunks: Bool,  // Whether the log ends its line after a chunk, though the client didn't.
 }
 
 // A marked line, and whether the place just after it is inside a message.
-data Entry { is_client: Bool, text: Text, is_in_message: Bool }
+data Entry {
+  is_client: Bool,
+  text: Text,
+  line_end: Text = "\r\n",  // The one that was really sent, if any.
+  is_in_message: Bool,
+}
 
 // A transcript can't show a bare LF, so the lines that have one give way to others, and no chunk
 // starts with one.
@@ -646,13 +653,15 @@ fn Try.played(self, hang_up_at: Int? = none, logging: [Logging] = []) -> Play {
   )
 }
 
-fn Play.entries(self, pace: Pace) -> List<Entry> {
+fn Play.entries(self, attempt: Try) -> List<Entry> {
+  pace = attempt.pace
   var entries = List<Entry>(), sent = 0, heard = 0
   for at, pause in @pauses {
     is_last = at == @pauses.size - 1
     is_needed = @replies[at][..3] is "220" | "334" | "354"
     waits = at == 0 or is_last or pace == :in_turn or (pace == :batched and is_needed)
-    while sent < pause.client_size { entries.push(@next_sent(edit sent, heard)) }
+    end = if attempt.ends_chunks { pause.client_size } else { @client.size }
+    while sent < pause.client_size { entries.push(@next_sent(edit sent, end, heard)) }
     while waits and heard < pause.reply_count {
       heard += 1
       for text in @replies[heard - 1].lines() {
@@ -661,14 +670,15 @@ fn Play.entries(self, pace: Pace) -> List<Entry> {
     }
   }
 
-  while sent < @client.size { entries.push(@next_sent(edit sent, heard)) }
+  while sent < @client.size { entries.push(@next_sent(edit sent, @client.size, heard)) }
   entries
 }
 
-fn Play.next_sent(self, edit sent: Int, heard: Int) -> Entry {
-  text = @client[sent..].cut('\r').0.utf8_lossy()
-  sent += text.size + 2
-  Entry { is_client: true, text, is_in_message: @is_in_body(sent, heard) }
+fn Play.next_sent(self, edit sent: Int, end: Int, heard: Int) -> Entry {
+  text = @client[sent..end].cut('\r').0.utf8_lossy()
+  line_end = if sent + text.size == end { "" } else { "\r\n" }
+  sent += text.size + line_end.size
+  Entry { is_client: true, text, line_end, is_in_message: @is_in_body(sent, heard) }
 }
 
 fn Play.is_in_body(self, sent: Int, heard: Int) -> Bool {
@@ -705,7 +715,10 @@ fn Logger.add(edit self, attempt: Try, entries: [Entry], unmarked: (Int, Str)? =
     if broken_at is none {
       edit side = if entry.is_client { client } else { server }
       edit numbers = if entry.is_client { client_lines } else { server_lines }
-      side.add("{entry.text}\r\n")
+
+      // A warning is about the command that follows a chunk in the file's line.
+      if side != "" and not side.ends_with("\n") { _ = numbers.pop() }
+      side.add("{entry.text}{entry.line_end}")
       numbers.push(@lines.size)
     }
 
@@ -775,7 +788,7 @@ fn Logger.unpack(self) -> List<Unpacked> {
 
 test "a transcript's sessions give every outcome and every message" (first: Try, second: Try) {
   var logger = Logger {}
-  for attempt in [first, second] { logger.add(attempt, attempt.played().entries(attempt.pace)) }
+  for attempt in [first, second] { logger.add(attempt, attempt.played().entries(attempt)) }
   unpacked = logger.unpack()
   expect unpacked == logger.expected
   for at, attempt in [first, second] {
@@ -810,7 +823,7 @@ test "a text that's left out changes no row, and no other message" (
   attempts = [first.with_room_for_stand_ins(), second.with_room_for_stand_ins()]
   var logger = Logger {}
   for attempt in attempts {
-    logger.add(attempt, attempt.played(logging: logging).entries(attempt.pace))
+    logger.add(attempt, attempt.played(logging: logging).entries(attempt))
   }
 
   unpacked = logger.unpack()
@@ -828,11 +841,11 @@ test "a text that opens with a stand-in's words is read as two files would be" (
   first: Try,
   second: Try,
 ) {
-  entries = first.played(logging: first.plans.map(_ => Logging.lookalike)).entries(first.pace)
+  entries = first.played(logging: first.plans.map(_ => Logging.lookalike)).entries(first)
   text = if Sim.below(3) == 0 { "wrapped" } else { sim.one_of(remarks) }
   var logger = Logger {}
   logger.add(first, entries, (1 + Sim.below(entries.size), text))
-  logger.add(second, second.played().entries(second.pace))
+  logger.add(second, second.played().entries(second))
   expect logger.unpack() == logger.expected
 }
 
@@ -842,7 +855,7 @@ test "a session that's dropped or hung up on leaves the next one as it is" (
   is_hung_up: Bool,
 ) {
   hang_up_at = 1 + Sim.below(first.played().replies.size - 1)
-  entries = first.played(if is_hung_up { hang_up_at } else { none }).entries(first.pace)
+  entries = first.played(if is_hung_up { hang_up_at } else { none }).entries(first)
   kept = if is_hung_up { entries[..] } else { entries[..2 + Sim.below(entries.size - 2)] }
   var logger = Logger {}
   logger.add(first, kept)
@@ -855,7 +868,7 @@ test "a session that's dropped or hung up on leaves the next one as it is" (
     is_announced: second.is_announced or (asked > answered and not is_hung_up),
   }
 
-  logger.add(next, next.played().entries(next.pace))
+  logger.add(next, next.played().entries(next))
   expect logger.unpack() == logger.expected
 }
 
@@ -863,11 +876,11 @@ test "an unmarked line is skipped, or ends the reading of its own session" (
   first: Try,
   second: Try,
 ) {
-  entries = first.played().entries(first.pace)
+  entries = first.played().entries(first)
   text = if Sim.below(3) == 0 { "wrapped" } else { sim.one_of(remarks) }
   var logger = Logger {}
   logger.add(first, entries, (1 + Sim.below(entries.size - 1), text))
-  logger.add(second, second.played().entries(second.pace))
+  logger.add(second, second.played().entries(second))
   expect logger.unpack() == logger.expected
 }
 
@@ -877,7 +890,7 @@ test "no damaged byte in a transcript makes the program panic" (
   byte: u8,
 ) {
   var logger = Logger {}
-  logger.add(attempt, attempt.played(logging: logging).entries(attempt.pace))
+  logger.add(attempt, attempt.played(logging: logging).entries(attempt))
   var text = logger.lines.join("\n").into_bytes()
   text[Sim.below(text.size)] = byte
   lines = marks.parse(text)

@@ -147,3 +147,12 @@ pub spec fn is_read_in_order(
       and is_read_from(exchange.sent, client, exchange.start, exchange.end, line_end, stand_ins)
   }
 }
+
+// Whether this was read as a line of its own, though it's only the end of a longer line.
+pub spec fn is_bare_line_end(exchange: Exchange, client: [u8]) -> Bool {
+  start = exchange.start
+  exchange.sent is :command(:unrecognized)
+    and 0 < start < client.size
+    and client[start - 1] != '\n'
+    and (client[start] == '\n' or (client[start] == '\r' and client.get(start + 1) == '\n'))
+}

@@ -5,6 +5,7 @@ import ./marks { Line }
 import ./problems { Problem, Side }
 import ./replies
 import ./session { Exchange, Session }
+import ./session_spec { is_bare_line_end }
 import ./transactions { Transaction }
 import ./transcript_spec { are_counts, end_of, has_no_hole, has_own_sides, sent_by }
 import ./warnings
@@ -195,6 +196,11 @@ pub fn Part.read(self) -> Reading {
   // Those files are always refused if the client sent nothing.
   claim if not @client.is_empty() and session.read_session(@client, @server, @stand_ins) returns _ {
     result.session == session.read_session(@client, @server, @stand_ins)
+  }
+
+  // A log has to end its line after a chunk, so that line end is never given a reply.
+  claim if result.session is some(found) {
+    every exchange in found.exchanges { not is_bare_line_end(exchange, @client) }
   }
 
   if @is_only_greeting() { return Reading { part: self, session: Session {} } }

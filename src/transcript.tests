@@ -260,3 +260,43 @@ test "or if an unmarked line breaks it off just after those words" {
   expect after_354("C: #|{each("", "=== a", "wrapped")}|C: QUIT|C: .|S: 250")
     == "[#|] ?, cut_message at 3, no_reply at 3, no_mark at 4"
 }
+
+table Piece | text: Str {
+  word      | "hi"
+  space     | " "
+  line_end  | "\r\n"
+}
+
+type ChunkSize = Int where 0 <= it <= 6
+
+test "chunks are saved as they were sent, or the first to split a line end has a warning" (
+  pieces: List<Piece>,
+  sizes: List<ChunkSize>,
+) {
+  message = pieces.map(piece => Text(piece.text)).join("")
+  var lines = List<Text>(), sent = 0, first_split: Int? = none
+  for size in sizes {
+    chunk = message[sent..].first_bytes(size)
+    sent += chunk.size
+    lines.push("C: BDAT {chunk.size}")
+    if first_split is none and chunk.ends_with("\r") and sent < message.size {
+      first_split = lines.size
+    }
+
+    for line in chunk.lines() { lines.push("C: {line}") }
+    lines.push("S: 500")
+  }
+
+  rest = message[sent..]
+  lines.push("C: BDAT {rest.size} LAST")
+  for line in rest.lines() { lines.push("C: {line}") }
+
+  // A chunk's last CR passes for part of the log's line end with the first, but not the second.
+  line_end = each("\n", "\r\n")
+  opening = "C: EHLO pc|S: 250-mx|S: 250 CHUNKING|".replace("|", line_end)
+  found = messages_in(opening + (lines + ["S: 554", ""]).join(line_end))
+  match first_split {
+    none => expect found == "[{unwire(message)}] 554"
+    some(line) => expect found.split_text(", ").has("split_line_end at {3 + line}")
+  }
+}
