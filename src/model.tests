@@ -18,8 +18,9 @@ table Answer | code: Int {
   forwarded  | 251
   later      | 451
   no         | 550
-  garbled    | 500
 }
+
+type Refusal = Int where it is 500 | 501 | 502 | 550
 
 // Text that could be mistaken for part of the protocol.
 table Line  | text: Str {
@@ -140,6 +141,7 @@ data Body { start: Size, end: Size, reply_count: Size = 0 }
 type Play {
   eol: Text,
   splits_line_ends: Bool,  // Whether a chunk may end between a CR and its LF.
+  refusal: Refusal,        // What the server says for `Answer.no`.
   logging: List<Logging>,  // For the first transactions. Any others are logged in full.
   client: List<u8> = [],
   replies: List<Text> = [],
@@ -160,7 +162,14 @@ fn Play.server(self) -> Text { @replies.join("") }
 
 fn Play.reply(edit self, planned: Int, more_lines: [Str]) -> Said {
   if @notice is some(notice) { return notice }
-  code = if @hang_up_at == @replies.size { 421 } else { planned }
+  code = if @hang_up_at == @replies.size {
+    421
+  } else if planned == 550 {
+    @refusal
+  } else {
+    planned
+  }
+
   texts = ["#{@replies.size}."] + more_lines.map(line => Text(line))
   var lines = ""
   for at, text in texts {
@@ -205,9 +214,10 @@ fn play(
   hang_up_at: Int? = none,
   splits_line_ends: Bool = true,
   logging: [Logging] = [],
+  refusal: Refusal = 550,
 ) -> Play {
   eol = if script.has_lf_alone { "\n" } else { "\r\n" }
-  var played = Play { eol, hang_up_at, splits_line_ends, logging }
+  var played = Play { eol, hang_up_at, splits_line_ends, refusal, logging }
   _ = played.reply(220, ["ready"])
   if played.say("EHLO pc", script.opening.code).code >= 500 {
     if played.say("HELO pc", 250).is_success() { played.offer("") }
@@ -438,8 +448,8 @@ fn expect_true_messages(found: Found, played: Play) {
   }
 }
 
-test "finds every outcome and every message" (script: Script) {
-  played = play(script)
+test "finds every outcome and every message" (script: Script, refusal: Refusal) {
+  played = play(script, refusal: refusal)
   expect unpack(played.client, played.server()) == played.truth()
 }
 
@@ -620,6 +630,7 @@ table Style | client: Str | server: Str | failure: Str {
 data Try {
   opening: Opening,
   plans: List<Plan>,
+  refusal: Refusal,
   pace: Pace,
   style: Style,
   is_announced: Bool,  // Whether a "Connected to" line comes first.
@@ -650,6 +661,7 @@ fn Try.played(self, hang_up_at: Int? = none, logging: [Logging] = []) -> Play {
     hang_up_at,
     splits_line_ends: false,
     logging: logging,
+    refusal: @refusal,
   )
 }
 

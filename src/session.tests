@@ -268,6 +268,10 @@ test "damage that leaves an ordinary session can't be seen" {
   // These are also the files of a second try at DATA, if a's refusal was lost. See NOTES.md.
   expect pairs("RCPT TO:<a>|RCPT TO:<b>|DATA|DATA|hi|.", "220|250|451|354|250")
     == "a 250, b 451, start_data 354, [DATA|hi|] 250"
+
+  // And these of a server that refused a with the 500, if its first reply is there twice.
+  expect pairs("MAIL FROM:<me>|RCPT TO:<a>|BDAT 4 LAST|hi|QUIT", "250|250|500|550|221")
+    == "me 250, a 250, (hi|) 500, quit ?, text_as_commands at client 3"
 }
 
 test "half a command isn't taken for a message's text" {
