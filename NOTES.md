@@ -28,6 +28,7 @@
 12. A skipped line never leaves a hole in a saved message.
 13. A message whose text was left out gives the same rows as it would with its text.
 14. No file is saved for a text that wasn't logged, and the other messages keep their numbers.
+15. A transcript's line end that the client never sent takes no reply.
 
 ## Other rules
 Outcomes
@@ -102,6 +103,8 @@ Transcripts
 - A marked line has any leading spaces, a mark, and then a space or its end. What was sent is the
   rest, less one leading space for the client and all for the server, with CR LF for its line end.
   A last line with no line end gets none.
+- If a chunk ends just where its line's text does, or between the CR and the LF, the rest of that
+  line end is only the log's, and takes no reply. A marked line that's empty is a blank line.
 - A session begins at the first marked line, at the first after a line that starts with
   `Connected to ` or `=== Connected to `, at a 220 that doesn't answer STARTTLS or XCLIENT, and at a
   421 or a 554 if the marked line before it ended a 221 or a 421.

@@ -9,8 +9,8 @@ import ./extensions { Offer }
 import ./problems { Problem }
 import ./replies { Reply }
 import ./session_spec {
-  awaits_message, end_of, follows, is_answered, is_blank, is_command_line, is_in_turn, is_line,
-  is_own_reply, is_read_from, is_read_in_order, keeps_only_sure, reply_in_turn,
+  awaits_message, end_of, follows, is_answered, is_bare_line_end, is_blank, is_command_line,
+  is_in_turn, is_line, is_own_reply, is_read_from, is_read_in_order, keeps_only_sure, reply_in_turn,
 }
 
 pub type Sent =
@@ -45,8 +45,17 @@ fn offer_in(answer: Reply?, is_extended: Bool) -> Offer? {
 // The first file doesn't start as a client does, or the second doesn't start as a server does.
 pub data NotSmtp { side: problems.Side }
 
+// Two files hold the bytes as they were sent. A transcript ends every line, even after a chunk that
+// the client sent with no line end.
+pub type Source = files | transcript
+
 // `stand_ins` has the offset of each of the client's lines that stands for a whole message.
-pub fn read_session(client: [u8], server: [u8], stand_ins: Set<Size> = Set()) -> Session {
+pub fn read_session(
+  client: [u8],
+  server: [u8],
+  stand_ins: Set<Size> = Set(),
+  source: Source = :files,
+) -> Session {
   spec answers = replies.parse(server)
   spec first_turn = if has_greeting(client, answers) { 1 } else { 0 }
 
@@ -77,6 +86,12 @@ pub fn read_session(client: [u8], server: [u8], stand_ins: Set<Size> = Set()) ->
     is_blank(client, end_of(result.exchanges), client.size)
   }
 
+  claim if succeeds and source == :transcript {
+    every exchange in result.exchanges {
+      not is_bare_line_end(exchange.sent, client, exchange.start)
+    }
+  }
+
   claim terminates
 
   parsed = replies.parse(server)
@@ -90,7 +105,7 @@ pub fn read_session(client: [u8], server: [u8], stand_ins: Set<Size> = Set()) ->
   // A file with no CR LF at all was typed or converted on Unix.
   line_end: dots.LineEnd = if client.contains("\r\n") { :crlf } else { :lf }
   first_reply: Size = if has_greeting(client, parsed) { 1 } else { 0 }
-  var reader = Reader { client, line_end, stand_ins, server: parsed, first_reply }
+  var reader = Reader { client, line_end, stand_ins, source, server: parsed, first_reply }
   while reader.at < client.size {
     // A message is read along with its command, so each turn starts outside of one.
     invariant reader.is_between_commands()
@@ -108,6 +123,7 @@ type Reader {
   client: [u8],
   line_end: dots.LineEnd,
   stand_ins: Set<Size>,
+  source: Source,
   server: replies.Replies,
   first_reply: Size,     // The one that answers the first command.
   at: Size = 0,          // The first of the client's bytes that hasn't been read.
@@ -125,6 +141,11 @@ type Reader {
   claim every method { @at >= old @at }
   claim is_in_turn(@session.exchanges, @server, @first_reply)
   claim is_read_in_order(@session.exchanges, @client, @line_end, @stand_ins)
+  claim if @source == :transcript {
+    every exchange in @session.exchanges {
+      not is_bare_line_end(exchange.sent, @client, exchange.start)
+    }
+  }
   claim @sure_count == 0 or @session.exchanges.get(@sure_count - 1)?.reply?.code == 354
   claim if @unsure_refusal is some(place) {
     @sure_count <= place.exchange_count <= @session.exchanges.size
@@ -164,6 +185,7 @@ fn Reader.read_command(edit self) {
     :sign_in => @read_sign_in()
     :start_tls => @read_start_tls()
     :quit => @read_quit()
+    :unrecognized if @is_added_by_log(line) => {}
     :unrecognized => if line.trim().is_empty() { @read_blank_line() } else { @read_unrecognized() }
     :mail(_) | :recipient(_) | :reset | :other => _ = @exchange(:command(command))
   }
@@ -176,6 +198,12 @@ fn Reader.take_line(edit self) -> [u8] {
 
   @started_at = @at
   @take_bytes(@client[@at..].find_or_end('\n') + 1)
+}
+
+// Whether the line that was just taken is only what a chunk left over of a transcript's line end.
+fn Reader.is_added_by_log(self, line: [u8]) -> Bool {
+  is_mid_line = @started_at > 0 and @client[@started_at - 1] != '\n'
+  @source == :transcript and is_mid_line and (line == "\r\n".bytes or line == "\n".bytes)
 }
 
 // Some servers ignore a blank line, and others answer it with a syntax error.
@@ -439,6 +467,10 @@ fn Reader.finish(edit self) {
 
 // A reply that lacks its line end still has its code, but its text may be half a queue ID.
 fn Reader.check_last_reply(edit self) {
+  claim if @session.problems.is_empty() and @server.all.last() is some(last) {
+    last.wire.last() == '\n' or last.code == 221
+  }
+
   last = @server.all.last() else return
   if last.wire.last() != '\n' and last.code != 221 { @report_server(:cut_reply, last.line) }
 }
@@ -568,6 +600,7 @@ fn Reader.report_server(edit self, kind: problems.Kind, line: Size) {
 spec fn Reader.has_read(self, sent: Sent) -> Bool {
   follows(@session.exchanges, sent is :dotted_message(_, _), @client, @started_at)
     and is_read_from(sent, @client, @started_at, @at, @line_end, @stand_ins)
+    and not (@source == :transcript and is_bare_line_end(sent, @client, @started_at))
 }
 
 spec fn Reader.is_after_data(self) -> Bool {

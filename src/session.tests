@@ -82,6 +82,10 @@ test "a blank line takes no reply but 500 to 502 from the next recipient" {
     }
 }
 
+test "in two files, a line end after a chunk was really sent, and is a blank line" {
+  expect pairs("BDAT 2|hi|RSET", "250|500|250") == "(hi) 250, unrecognized 500, reset 250"
+}
+
 test "an unrecognized line counts as a command only if it was answered" {
   expect pairs("NOOP|oops|RSET", "220|250|500|250") == "other 250, unrecognized 500, reset 250"
   expect pairs("NOOP|oops|RCPT TO:<a>", "220|250")

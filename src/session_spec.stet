@@ -149,9 +149,8 @@ pub spec fn is_read_in_order(
 }
 
 // Whether this was read as a line of its own, though it's only the end of a longer line.
-pub spec fn is_bare_line_end(exchange: Exchange, client: [u8]) -> Bool {
-  start = exchange.start
-  exchange.sent is :command(:unrecognized)
+pub spec fn is_bare_line_end(sent: Sent, client: [u8], start: Int) -> Bool {
+  sent is :command(:unrecognized)
     and 0 < start < client.size
     and client[start - 1] != '\n'
     and (client[start] == '\n' or (client[start] == '\r' and client.get(start + 1) == '\n'))

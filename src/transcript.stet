@@ -192,19 +192,23 @@ fn inner_offsets(exchanges: [Exchange], client_size: Size) -> List<Bool> {
 pub data Reading { part: read Part, session: Session? }
 
 pub fn Part.read(self) -> Reading {
-  // A session is read from its own two sides alone, just as two files are but for its stand-ins.
-  // Those files are always refused if the client sent nothing.
-  claim if not @client.is_empty() and session.read_session(@client, @server, @stand_ins) returns _ {
-    result.session == session.read_session(@client, @server, @stand_ins)
+  // A session that the client spoke in is read from its own two sides alone.
+  claim if not @client.is_empty()
+      and session.read_session(@client, @server, @stand_ins, :transcript) returns _ {
+    result.session == session.read_session(@client, @server, @stand_ins, :transcript)
   }
 
   // A log has to end its line after a chunk, so that line end is never given a reply.
   claim if result.session is some(found) {
-    every exchange in found.exchanges { not is_bare_line_end(exchange, @client) }
+    every exchange in found.exchanges {
+      not is_bare_line_end(exchange.sent, @client, exchange.start)
+    }
   }
 
   if @is_only_greeting() { return Reading { part: self, session: Session {} } }
-  found = session.read_session(@client, @server, @stand_ins) catch session.NotSmtp { .. } {
+  found = session.read_session(
+    @client, @server, @stand_ins, :transcript,
+  ) catch session.NotSmtp { .. } {
     return Reading { part: self, session: none }
   }
 

@@ -261,6 +261,13 @@ test "or if an unmarked line breaks it off just after those words" {
     == "[#|] ?, cut_message at 3, no_reply at 3, no_mark at 4"
 }
 
+test "a marked line that's empty is still a blank line after a chunk" {
+  chunk = each("BDAT 2|C: hi", "BDAT 3|C: hi", "BDAT 4|C: hi", "BDAT 0", "BDAT 2|C:")
+  found = messages_in(wire("C: {chunk}|S: 250|C:|S: 500|C: BDAT 0 LAST|S: 554"))
+  expect found.split_text(", ").filter(it => not it.starts_with("split")) is [message]
+    and message.ends_with("] 554")
+}
+
 table Piece | text: Str {
   word      | "hi"
   space     | " "
