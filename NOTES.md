@@ -29,6 +29,7 @@
 13. A message whose text was left out gives the same rows as it would with its text.
 14. No file is saved for a text that wasn't logged, and the other messages keep their numbers.
 15. A transcript's line end that the client never sent takes no reply.
+16. If a transcript's chunk splits a line end, I'm warned.
 
 ## Other rules
 Outcomes
@@ -105,6 +106,8 @@ Transcripts
   A last line with no line end gets none.
 - If a chunk ends just where its line's text does, or between the CR and the LF, the rest of that
   line end is only the log's, and takes no reply. A marked line that's empty is a blank line.
+- A chunk splits a line end if its count ends between a line's CR and LF. So does one that ends with
+  a CR that the log kept as text, if the next chunk opens with an empty line.
 - A session begins at the first marked line, at the first after a line that starts with
   `Connected to ` or `=== Connected to `, at a 220 that doesn't answer STARTTLS or XCLIENT, and at a
   421 or a 554 if the marked line before it ended a 221 or a 421.

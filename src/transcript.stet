@@ -260,7 +260,9 @@ pub fn summarize(readings: [Reading]) -> Summary {
     start = summary.transactions.size
     if reading.session is some(found) {
       all = transactions.group(found.exchanges)
-      summary.warnings.append(part.locate(warnings.about(part.client, found, all)))
+      faults = warnings.about(part.client, found, all)
+        + warnings.about_split_line_ends(part.client, found.exchanges)
+      summary.warnings.append(part.locate(faults))
       summary.transactions.append(all)
     } else {
       summary.warnings.push(Warning { kind: :not_smtp, line: part.first_line })

@@ -262,10 +262,22 @@ test "or if an unmarked line breaks it off just after those words" {
 }
 
 test "a marked line that's empty is still a blank line after a chunk" {
-  chunk = each("BDAT 2|C: hi", "BDAT 3|C: hi", "BDAT 4|C: hi", "BDAT 0", "BDAT 2|C:")
-  found = messages_in(wire("C: {chunk}|S: 250|C:|S: 500|C: BDAT 0 LAST|S: 554"))
-  expect found.split_text(", ").filter(it => not it.starts_with("split")) is [message]
-    and message.ends_with("] 554")
+  (chunk, found) = each(
+    ("BDAT 0", "[] 554"),
+    ("BDAT 2|C:", "[|] 554"),
+    ("BDAT 2|C: hi", "[hi] 554"),
+    ("BDAT 3|C: hi", "[hi\r] 554, split_line_end at 1"),
+    ("BDAT 4|C: hi", "[hi|] 554"),
+  )
+  expect messages_in(wire("C: {chunk}|S: 250|C:|S: 500|C: BDAT 0 LAST|S: 554")) == found
+}
+
+test "a chunk may end with a CR that no LF follows" {
+  expect messages_in(wire("C: BDAT 2|C: a\r|S: 250|C: BDAT 3 LAST|C: b|S: 250")) == "[a\rb|] 250"
+}
+
+test "a split line end doesn't hide that the session is cut short" {
+  expect warnings("C: BDAT 3|C: hi|S: 250") == ["cut_transaction at 2", "split_line_end at 1"]
 }
 
 table Piece | text: Str {

@@ -30,6 +30,42 @@ pub fn about(client: [u8], found: Session, all: [Transaction]) -> List<Problem> 
   problems
 }
 
+// A transcript gives every line a whole CR LF, so it can't show a chunk that ends between the two.
+pub fn about_split_line_ends(client: [u8], exchanges: [Exchange]) -> List<Problem> {
+  claim every exchange in exchanges {
+    if ends_within_line_end(exchange, client) {
+      any problem in result { is_at(problem, :split_line_end, client, exchange.start) }
+    }
+  }
+
+  problems_at(:split_line_end, client, splitting_chunks(client, exchanges))
+}
+
+fn splitting_chunks(client: [u8], exchanges: [Exchange]) -> List<Size> {
+  claim every exchange in exchanges {
+    if ends_within_line_end(exchange, client) { result.has(exchange.start) }
+  }
+
+  var starts = List<Size>(), open_chunk: Size? = none
+  for exchange in exchanges {
+    :chunk(bytes, is_final) = exchange.sent else continue
+    if bytes.is_empty() { continue }
+
+    // If the log kept the last chunk's CR as text, this one's LF shows as an empty line.
+    opens_with_line_end = client[exchange.end - bytes.size..].starts_with("\r\n")
+    if open_chunk.take() is some(start) and opens_with_line_end { starts.push(start) }
+
+    if bytes.last() != '\r' { continue }
+    if client.get(exchange.end) == '\n' {
+      starts.push(exchange.start)
+    } else if not is_final {
+      open_chunk = exchange.start
+    }
+  }
+
+  starts
+}
+
 // Makes a warning for each of these positions in the client's file, which have to be in order.
 fn problems_at(kind: problems.Kind, client: [u8], starts: [Size]) -> List<Problem> {
   claim result.size == starts.size
@@ -134,4 +170,8 @@ pub spec fn is_taken_after_failure(exchanges: [Exchange], start: Int, at: Int) -
     and any earlier in exchanges[start..at] {
       earlier.sent is :chunk(_, _) and has_failed(earlier.reply)
     }
+}
+
+pub spec fn ends_within_line_end(exchange: Exchange, client: [u8]) -> Bool {
+  exchange.sent is :chunk(bytes, _) and bytes.last() == '\r' and client.get(exchange.end) == '\n'
 }
