@@ -140,6 +140,52 @@ test "a 421 answers a stand-in, and the next session is read" with scenarios {
   expect_sound(with_lf(log), table)
 }
 
+const up_to_bobs_chunk = "S: 220 mx|C: EHLO pc|S: 250-mx|S: 250-PIPELINING|S: 250 CHUNKING|"
+  + "C: MAIL FROM:<s@x>|S: 250 ok|C: RCPT TO:<ann@x>|S: 250 ok|C: DATA|S: 354 go|C: 12 lines sent|"
+  + "S: 451 later|C: MAIL FROM:<s@x>|C: RCPT TO:<bob@x>|C: BDAT 7 LAST|C: hi|C: ."
+
+test "a lone dot in a later chunk doesn't turn a stand-in into text" with scenarios {
+  log = "{up_to_bobs_chunk}|S: 250 ok|S: 250 ok|S: 250 queued|C: QUIT|S: 221 bye"
+  table = """
+    Session 1, at line 1
+    Extensions offered: PIPELINING, CHUNKING
+
+    Message 1 from <s@x>: the text wasn't logged
+      RECIPIENT  OUTCOME    STAGE    REPLY
+      <ann@x>    deferred   message  451 later
+      Accepted for 0 of 1 recipient, 1 deferred.
+
+    Message 2 from <s@x>: message-002.eml, 7 bytes
+      RECIPIENT  OUTCOME    STAGE    REPLY
+      <bob@x>    accepted   message  250 queued
+      Accepted for 1 of 1 recipient.
+
+    """
+  expect_sound(with_lf(log), table, [("message-002.eml", "hi\r\n.\r\n")])
+}
+
+test "if a 421 answers that batch, it's read as text, with a warning" with scenarios {
+  log = with_lf("{up_to_bobs_chunk}|S: 421 closing")
+  table = """
+    Session 1, at line 1
+    Extensions offered: PIPELINING, CHUNKING
+
+    Message 1 from <s@x>: message-001.eml, 66 bytes
+      RECIPIENT  OUTCOME    STAGE    REPLY
+      <ann@x>    deferred   message  451 later
+      Accepted for 0 of 1 recipient, 1 deferred.
+
+    """
+  stderr = "smtp-unpack: log:12: "
+    + "this line was read as text, but may be a stand-in, so later recipients may be missing\n"
+  scenarios.run(program.main, autostart: false, files: [("log", log)], () => {
+    expect run_command("--transcript log out")
+      == CommandResult { exit_code: 1, stdout: table, stderr }
+    expect read_file("out/message-001.eml")
+      == wire("12 lines sent|MAIL FROM:<s@x>|RCPT TO:<bob@x>|BDAT 7 LAST|hi")
+  })
+}
+
 test "two files have no stand-ins" with scenarios {
   client = "EHLO pc|MAIL FROM:<s@x>|RCPT TO:<ann@x>|DATA|12 lines sent|QUIT"
   server = "220 mx|250 mx|250 Ok|250 Ok|354 Go ahead|250 Queued|221 Bye"
