@@ -810,7 +810,8 @@ test "a transcript's sessions give every outcome and every message" (first: Try,
 }
 
 // A stand-in follows its 354, so the client has to wait for that. If it waits for nothing else,
-// a lone dot or an odd command ahead of the stand-in's reply would make that line text (NOTES.md).
+// an odd command ahead of the stand-in's reply would make that line text (NOTES.md). So could the
+// lines after a chunk's lone dot, if the replies happened to fit them.
 fn Try.with_room_for_stand_ins(self) -> Try {
   if @pace == :in_turn { return self }
   var plans = copy @plans
@@ -819,8 +820,8 @@ fn Try.with_room_for_stand_ins(self) -> Try {
     if plan.before is :unknown_command { plan.before = :nothing }
     if plan.method is :with_data(spelling, go_ahead) {
       if spelling == :sloppy { plan.method = :with_data(:usual, go_ahead) }
-    } else {
-      plan.lines.retain(line => line is not :dot | :dots)
+    } else if plan.lines.find_where(line => line is :dot | :dots) is some(at) {
+      plan.lines.truncate(at + 1)
     }
   }
 
@@ -846,6 +847,61 @@ test "a text that's left out changes no row, and no other message" (
     expect found.rows == with_text.rows and found.offers == with_text.offers
     expect found.saved == attempt.played(logging: logging).saved
     expect found.warnings == with_text.doubts.map(_ => problems.Kind.maybe_delivered)
+  }
+}
+
+// Plays a message that's left out and answered at once, and then the plan in one batch. Returns
+// that, what the program found, and the stand-in's line.
+fn after_stand_in(answer: Answer, plan: Plan, hang_up_at: Int?) -> (Play, Unpacked, Int) {
+  left_out = Plan {
+    ..plan,
+    before: :nothing,
+    sender: :yes,
+    recipients: [RecipientPlan { name: :ann, answer: :yes }],
+    method: :with_data(:usual, :yes),
+    last: answer,
+  }
+
+  attempt = Try {
+    opening: :extended,
+    plans: [left_out, plan],
+    refusal: 550,
+    pace: :batched,
+    style: :plain,
+    is_announced: false,
+    has_remarks: false,
+    ends_chunks: true,
+  }
+
+  played = attempt.played(hang_up_at, [Logging.left_out])
+  var entries = played.entries(attempt)
+  at = entries.find_where(it => it.text.ends_with("lines sent")) else panic("it has a stand-in")
+  first_reply = entries[at..].find_where(it => not it.is_client) else panic("it's answered")
+  for moved in 0..played.replies[stand_in_turn].lines().size {
+    entries.insert(at + 1 + moved, entries.remove(at + first_reply + moved))
+  }
+
+  var logger = Logger {}
+  logger.add(attempt, entries)
+  (played, logger.unpack()[0], at + 1)
+}
+
+// The replies before the stand-in's are the greeting and those to EHLO, MAIL, RCPT and DATA.
+const stand_in_turn = 5
+
+test "a stand-in that's answered at once is found, or has a warning" (
+  answer: Answer,
+  plan: Plan,
+  is_hung_up: Bool,
+) {
+  hang_up_at: Int? = if is_hung_up { stand_in_turn + Sim.below(5) } else { none }
+  (played, unpacked, line) = after_stand_in(answer, plan, hang_up_at)
+  found = unpacked.found
+  warning = found.warnings.find_where(kind => kind.message().contains("may be a stand-in"))
+  if warning is some(at) {
+    expect unpacked.warning_lines[at] == line and found.saved[0].number == 1
+  } else {
+    expect found.rows == played.rows and found.saved == played.saved
   }
 }
 
