@@ -131,6 +131,9 @@ Stand-ins
   line is text if the client sends anything but commands and chunks before the server's next reply.
 - A server may refuse or hang up in the middle of a text, so only a reply below 400, or a second one
   that isn't a 421, shows that the message is over. The line is text if a lone dot comes before that.
+- That dot doesn't count if it would be in a chunk, or end a message that gets a 354, and only a
+  stand-in fits the replies. They're followed up to the next 354 or the session's end, or until one
+  hasn't fitted a text and all that was sent has its reply. A 421 fits both.
 - If the session ends with neither, the line is a stand-in only if the client sent nothing but QUIT
   before any reply, and nothing but commands after it.
 - Lines past one that breaks the session off still count in telling a stand-in from text.

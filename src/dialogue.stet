@@ -11,7 +11,20 @@ import ./replies { Code, ReplyLine }
 import ./transcript_spec { counts_lines }
 
 // Something that the client has sent, and that's waiting for its reply.
-type Turn = blank_line | asks_for_greeting | other
+type Turn = blank_line | asks_for_greeting | start_data | quit | unknown | other
+
+// Whether a server could say this, given the oldest turn that's waiting.
+table could_reply(turn: Turn?, code: Code) -> Bool {
+  _                                 | 421        => true
+  none                              | _          => false
+  some(:quit)                       | 221        => true
+  some(:start_data)                 | 354        => true
+  some(:quit)                       | _          => false
+  _                                 | 400..=599  => true
+  _                                 | 221 or 354 => false
+  some(:asks_for_greeting | :other) | _          => true
+  _                                 | _          => false
+}
 
 // What the client's next line is part of.
 type Stage =
@@ -28,7 +41,9 @@ pub type Dialogue {
   waiting: Deque<Turn> = Deque(),
   last_reply: ReplyLine? = none,  // The server's latest line, if that was part of a reply.
   last_side: Side = :client,
-  is_data_last: Bool = false,  // Whether the last line that was read is a DATA command.
+  is_data_last: Bool = false,     // Whether the last line that was read is a DATA command.
+  has_stray_reply: Bool = false,  // Whether a reply came that fits nothing that was waiting.
+  has_stray_dot: Bool = false,    // Whether a lone dot came outside a chunk, and with no 354.
 }
 
 pub fn Dialogue.new() -> Dialogue { Dialogue {} }
@@ -79,7 +94,7 @@ fn text_goes_on(later: [Line]) -> Bool {
     :marked(side, text, _) = line else continue
     if as_text.is_ended_by(side, text) { break }
     as_text.add(side, text)
-    if not as_text.is_in_message() { return true }
+    if not as_text.is_in_message() { return not fits_only_stand_in(later) }
 
     if side == :server {
       // In the middle of a text, a server can only refuse it once, and hang up.
@@ -97,6 +112,27 @@ fn text_goes_on(later: [Line]) -> Bool {
   }
 
   is_in_doubt
+}
+
+// A lone dot may end the text, or be part of the message after a stand-in. This follows the `later`
+// lines both ways, to see which the replies fit. The two agree again from the next 354.
+fn fits_only_stand_in(later: [Line]) -> Bool {
+  var as_text = Dialogue()
+  as_text.await_message()
+  var as_stand_in = copy as_text
+  as_stand_in.add_stand_in()
+  for line in later {
+    if line is :connection { break }
+    :marked(side, text, _) = line else continue
+    if as_text.is_ended_by(side, text) or as_stand_in.is_ended_by(side, text) { break }
+    as_text.add(side, text)
+    as_stand_in.add(side, text)
+    if as_stand_in.has_stray_reply or as_stand_in.has_stray_dot { return false }
+    if as_text.has_stray_reply and as_stand_in.waiting.is_empty() { return true }
+    if as_text.last_reply?.code == 354 { break }
+  }
+
+  as_text.has_stray_reply
 }
 
 pub fn Dialogue.add(edit self, side: Side, text: [u8]) {
@@ -136,22 +172,23 @@ fn Dialogue.awaits_greeting(self) -> Bool {
 }
 
 fn Dialogue.answer(edit self, code: Code) {
-  // Only DATA gets a 354, so whatever replies were lost, the next one is the message's.
-  if code == 354 {
-    @waiting.clear()
-    @waiting.push_back(:other)
-    @stage = :dotted_message
-    return
-  }
-
   if code is not 500..=502 and not @is_challenged() {
     while @waiting.first() == :blank_line { _ = @waiting.pop_front() }
   }
 
-  _ = @waiting.pop_front()
+  turn = @waiting.pop_front()
+  if not could_reply(turn, code) and not @is_challenged() { @has_stray_reply = true }
+  if code == 354 { return @await_message() }
   if @stage is :after_data and @waiting.is_empty() {
     @stage = if code >= 400 { :after_refusal } else { :commands }
   }
+}
+
+// Only DATA gets a 354, so whatever replies were lost, the next one is the message's.
+fn Dialogue.await_message(edit self) {
+  @waiting.clear()
+  @waiting.push_back(:other)
+  @stage = :dotted_message
 }
 
 fn Dialogue.read_line(edit self, text: [u8]) {
@@ -163,6 +200,7 @@ fn Dialogue.read_line(edit self, text: [u8]) {
     if @stage is :unwanted_message { @waiting.clear() }
   }
 
+  if text == ".".bytes and not @is_in_message() { @has_stray_dot = true }
   match @stage {
     :commands | :after_refusal => @read_command(text)
     :dotted_message | :unwanted_message => if text == ".".bytes { @stage = :commands }
@@ -180,8 +218,15 @@ fn Dialogue.read_line(edit self, text: [u8]) {
 
 fn Dialogue.read_command(edit self, text: [u8]) {
   if text.trim().is_empty() { return @waiting.push_back(:blank_line) }
-  @waiting.push_back(if commands.asks_for_greeting(text) { :asks_for_greeting } else { :other })
-  match commands.parse(text) {
+  command = commands.parse(text)
+  @waiting.push_back(match command {
+    :start_data => :start_data
+    :quit => :quit
+    :unrecognized => :unknown
+    else => if commands.asks_for_greeting(text) { :asks_for_greeting } else { :other }
+  })
+
+  match command {
     :start_data => {
       @stage = :after_data
       @is_data_last = true

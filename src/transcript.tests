@@ -280,6 +280,41 @@ test "a split line end doesn't hide that the session is cut short" {
   expect warnings("C: BDAT 3|C: hi|S: 250") == ["cut_transaction at 2", "split_line_end at 1"]
 }
 
+test "a lone dot in the next message is no text's end, if only a stand-in fits the replies" {
+  rest = each("", "|hi", "|.|a|b|c", "|QUIT", "|DATA", "|BDAT 99", "|RSET|RSET|RSET|RSET")
+  chunk = "C: BDAT {wire(".{rest}").size} LAST|C: .{rest.replace("|", "|C: ")}"
+  batch = "C: MAIL FROM:<x>|C: RCPT TO:<b>|{chunk}"
+  start = each("S: 451|{batch}", "{batch}|S: 451")
+  (replies, code) = each(("S: 250|S: 250|S: 250", 250), ("S: 550|S: 503|S: 503", 503))
+  expect after_354("C: #|{start}|{replies}|C: QUIT|S: 221") == "left out 451, [.{rest}|] {code}"
+}
+
+test "a few replies can show that, even if the session then goes wrong" {
+  batch = "C: #|S: 451|C: RCPT TO:<b>|C: BDAT 3 LAST|C: .|S: 250"
+  expect after_354("{batch}|S: 421") == "left out 451, [.|] 421"
+  expect after_354(batch) == "left out 451, [.|] ?, no_reply at 6"
+  expect after_354("{batch}|S: 250|C: QUIT|S: 250") == "left out ?, [.|] ?, odd_goodbye at 11"
+  expect after_354("{batch}|S: 250|C: RSET|C: RSET|S: 421") == "left out 451, [.|] 250"
+}
+
+test "the next message may also have been sent ahead of its 354" {
+  expect after_354("C: #|S: 451|C: RCPT TO:<b>|C: DATA|C: hi|C: .|S: 250|S: 354|S: 250")
+    == "left out 451, [hi|] 250"
+}
+
+test "a text that looks like a chunk stays text if the replies fit it, or fit neither" {
+  text = "C: #|C: RCPT TO:<x>|C: BDAT 3|C: .|S: 250"
+  rest = each("", "|S: 421", "|C: RSET|S: 250|C: QUIT|S: 221", "|S: 220|C: NOOP|S: 250")
+  expect after_354("{text}{rest}") == "[#|RCPT TO:<x>|BDAT 3|] 250"
+  expect after_354("{text}|S: 250|C: QUIT|S: 221")
+    == "[#|RCPT TO:<x>|BDAT 3|] ?, stray_goodbye at 8"
+}
+
+test "so does one whose lines the server answered as commands" {
+  line = each("hi", "DATA")
+  expect after_354("C: #|S: 552|C: {line}|C: .|S: 500|S: 500").starts_with("[#|{line}|] 552, spare")
+}
+
 table Piece | text: Str {
   word      | "hi"
   space     | " "
