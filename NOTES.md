@@ -30,6 +30,7 @@
 14. No file is saved for a text that wasn't logged, and the other messages keep their numbers.
 15. A transcript's line end that the client never sent takes no reply.
 16. If a transcript's chunk splits a line end, I'm warned.
+17. A stand-in that the server answered at once is never read as text without a warning.
 
 ## Other rules
 Outcomes
@@ -137,6 +138,8 @@ Stand-ins
 - If the session ends with neither, the line is a stand-in only if the client sent nothing but QUIT
   before any reply, and nothing but commands after it.
 - Lines past one that breaks the session off still count in telling a stand-in from text.
+- The warning that a line may be a stand-in goes to any line of a dotted message that's spelled as
+  one, is the client's first since a 354, and has the server's as the next marked line.
 
 Output
 - Transactions are numbered in order, so one that has no message leaves a gap in the files' numbers.

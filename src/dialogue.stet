@@ -42,6 +42,7 @@ pub type Dialogue {
   last_reply: ReplyLine? = none,  // The server's latest line, if that was part of a reply.
   last_side: Side = :client,
   is_data_last: Bool = false,     // Whether the last line that was read is a DATA command.
+  is_354_last: Bool = false,      // Whether no line has been read since a 354.
   has_stray_reply: Bool = false,  // Whether a reply came that fits nothing that was waiting.
   has_stray_dot: Bool = false,    // Whether a lone dot came outside a chunk, and with no 354.
 }
@@ -72,6 +73,15 @@ pub fn Dialogue.is_at_stand_in(self, rest: [Line]) -> Bool {
     and rest.first() is some(:marked(:client, text, _))
     and is_spelled_as_stand_in(text)
     and not text_goes_on(rest[1..])
+}
+
+// Whether the first of these lines looks like a stand-in that the server answered at once. It goes
+// by the 354 alone, since an earlier stand-in that was missed may have hidden the DATA.
+pub fn Dialogue.is_at_likely_stand_in(self, rest: [Line]) -> Bool {
+  @is_354_last
+    and rest.first() is some(:marked(:client, text, _))
+    and is_spelled_as_stand_in(text)
+    and rest[1..].first_where(line => line is :marked(_, _, _)) is some(:marked(:server, _, _))
 }
 
 // Takes the place of `add` for such a line, which ends its message as a lone dot would.
@@ -189,10 +199,12 @@ fn Dialogue.await_message(edit self) {
   @waiting.clear()
   @waiting.push_back(:other)
   @stage = :dotted_message
+  @is_354_last = true
 }
 
 fn Dialogue.read_line(edit self, text: [u8]) {
   @is_data_last = false
+  @is_354_last = false
   if @stage is :after_refusal
       and not text.trim().is_empty()
       and not commands.is_inconclusive(text) {

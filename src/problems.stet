@@ -24,6 +24,7 @@ pub type Kind =
   | not_smtp  // This and the rest are only for a transcript, whose other sessions are still read.
   | no_mark
   | split_line_end
+  | maybe_stand_in
 
 // No message quotes the client, since a line that wasn't understood could hold a password.
 pub table Kind.message(self) -> Str {
@@ -50,6 +51,7 @@ pub table Kind.message(self) -> Str {
   :not_smtp         => "this session doesn't start as an SMTP session does, so it wasn't read"
   :no_mark          => "this line has no mark and may have been wrapped, so the rest of the session wasn't read"
   :split_line_end   => "this chunk splits a line end, so the saved bytes may not be those that were sent"
+  :maybe_stand_in   => "this line was read as text, but may be a stand-in, so later recipients may be missing"
 }
 
 // A transcript may go on after a session has ended, so these don't speak of the file.
@@ -68,11 +70,11 @@ pub table Kind.message_in_transcript(self) -> Str {
 // Whether the files contradict what was made of them, and don't merely end too soon.
 pub table Kind.is_contradiction(self) -> Bool {
   :cut_command or :cut_message or :encrypted or :unclear_data or :maybe_delivered => false
-  :cut_reply or :cut_transaction or :unclear_retry or :carried_over => false
+  :cut_reply or :cut_transaction or :unclear_retry or :carried_over          => false
   :no_reply or :unreadable_reply or :spare_reply or :odd_goodbye or :no_mark => false
-  :split_line_end => false
-  :not_a_command or :bad_chunk or :wrong_count or :stray_goodbye => true
-  :text_as_commands or :after_quit or :out_of_step or :not_smtp => true
+  :split_line_end or :maybe_stand_in                                         => false
+  :not_a_command or :bad_chunk or :wrong_count or :stray_goodbye             => true
+  :text_as_commands or :after_quit or :out_of_step or :not_smtp              => true
 }
 
 pub type Side = client | server

@@ -51,7 +51,8 @@ pub data Part {
   is_broken: Bool,
   client: List<u8>,
   server: List<u8>,
-  stand_ins: Set<Size>,  // Where each one starts in the client's side.
+  stand_ins: Set<Size>,          // Where each one starts in the client's side.
+  likely_stand_ins: List<Size>,  // The same for each line that may be one, however it's read.
 }
 
 pub fn split(lines: [Line]) -> List<Part> {
@@ -103,7 +104,7 @@ fn unbroken_part(lines: [Line], first_line: Size) -> Part {
   claim if result.is_broken { lines[result.lines.size] is not :marked(_, _, _) }
   claim terminates
 
-  (first_break, stand_ins) = follow(lines)
+  (first_break, stand_ins, likely_stand_ins) = follow(lines)
   var end = first_break else lines.size
   loop {
     decreases end
@@ -116,6 +117,7 @@ fn unbroken_part(lines: [Line], first_line: Size) -> Part {
       client: marks.wire_of(kept, :client),
       server: marks.wire_of(kept, :server),
       stand_ins,
+      likely_stand_ins,
     }
 
     // A shorter session may be read differently, so it has to be checked again.
@@ -123,17 +125,19 @@ fn unbroken_part(lines: [Line], first_line: Size) -> Part {
   }
 }
 
-// Returns the first line that breaks the session off, and the offsets of the stand-ins before it.
-// It takes the whole session, since a text that's cut at the break could pass for a stand-in.
-fn follow(lines: [Line]) -> (Size?, Set<Size>) {
+// Returns the first line that breaks the session off, and the offsets of the stand-ins and the
+// likely ones before it. It takes the whole session, since a text that's cut at the break could
+// pass for a stand-in.
+fn follow(lines: [Line]) -> (Size?, Set<Size>, List<Size>) {
   claim if result.0 is some(at) { at < lines.size and lines[at] is not :marked(_, _, _) }
   claim every line in lines[..result.0 else lines.size] { line is :marked(_, _, _) | :remark }
   claim are_counts(result.1, lines)
 
-  var dialogue = Dialogue(), stand_ins = Set<Size>(), offset: Size = 0
+  var dialogue = Dialogue(), stand_ins = Set<Size>(), likely = List<Size>(), offset: Size = 0
   for at, line in lines {
     invariant offset == sent_by(:client, lines[..at]).size
 
+    if dialogue.is_at_likely_stand_in(lines[at..]) { likely.push(offset) }
     match line {
       :marked(_, _, _) if dialogue.is_at_stand_in(lines[at..]) => {
         dialogue.add_stand_in()
@@ -142,13 +146,13 @@ fn follow(lines: [Line]) -> (Size?, Set<Size>) {
 
       :marked(side, text, _) => dialogue.add(side, text)
       :remark if not dialogue.is_in_message() => {}
-      else => return (at, stand_ins)
+      else => return (at, stand_ins, likely)
     }
 
     offset += line.size_for(:client)
   }
 
-  (none, stand_ins)
+  (none, stand_ins, likely)
 }
 
 // A message may be sent ahead of its 354, or without one, and then only the reader knows where it
@@ -262,6 +266,7 @@ pub fn summarize(readings: [Reading]) -> Summary {
       all = transactions.group(found.exchanges)
       faults = warnings.about(part.client, found, all)
         + warnings.about_split_line_ends(part.client, found.exchanges)
+        + warnings.about_stand_ins(part.client, found.exchanges, part.likely_stand_ins)
       summary.warnings.append(part.locate(faults))
       summary.transactions.append(all)
     } else {

@@ -238,11 +238,11 @@ test "a logged message may open with a stand-in's words" {
   expect after_354("C: {sent}|S: 250|C: QUIT|S: 221") == "[#|{text}] 250"
 }
 
-test "it's still text if the server fails it before the lone dot" {
+test "it's still text if the server fails it before the lone dot, but may be a stand-in" {
   expect after_354("C: #|S: 552-a|S: 552 b|C: RCPT TO:<x>|C: DATA|C: .")
-    == "[#|RCPT TO:<x>|DATA|] 552"
-  expect after_354("C: #|S: 552|S: 421|C: QUIT|C: .") == "[#|QUIT|] 552"
-  expect after_354("C: #|S: 421|C: hi") == "[#|hi|] 421, cut_message at 3"
+    == "[#|RCPT TO:<x>|DATA|] 552, maybe_stand_in at 3"
+  expect after_354("C: #|S: 552|S: 421|C: QUIT|C: .") == "[#|QUIT|] 552, maybe_stand_in at 3"
+  expect after_354("C: #|S: 421|C: hi") == "[#|hi|] 421, cut_message at 3, maybe_stand_in at 3"
 }
 
 test "or if its lone dot was lost" {
@@ -313,6 +313,21 @@ test "a text that looks like a chunk stays text if the replies fit it, or fit ne
 test "so does one whose lines the server answered as commands" {
   line = each("hi", "DATA")
   expect after_354("C: #|S: 552|C: {line}|C: .|S: 500|S: 500").starts_with("[#|{line}|] 552, spare")
+}
+
+test "the warning goes by the next marked line, even past a break" {
+  expect after_354("C: #|{each("=== a", "wrapped")}|S: 451|C: hi|C: .")
+    == "[#|] ?, cut_message at 3, no_reply at 3, maybe_stand_in at 3, no_mark at 4"
+  expect after_354("C: #|C: hi|S: 451|C: #|S: 421|C: .") == "[#|hi|#|] 451"
+}
+
+test "a stand-in that's lost in an earlier one's text has the warning too" {
+  expect after_354("C: #|C: TURN|C: DATA|S: 250|S: 502|S: 354|C: #|S: 250")
+    .ends_with("spare_reply at 7, maybe_stand_in at 9")
+}
+
+test "one that's never read has none" {
+  expect messages_in(wire("C: QUIT|S: 221|C: DATA|S: 354|C: #|S: 451|C: .")) == "after_quit at 3"
 }
 
 table Piece | text: Str {

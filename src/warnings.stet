@@ -66,6 +66,16 @@ fn splitting_chunks(client: [u8], exchanges: [Exchange]) -> List<Size> {
   starts
 }
 
+// Warns of each likely stand-in that was read as text. `starts` has their offsets, in order.
+pub fn about_stand_ins(client: [u8], exchanges: [Exchange], starts: [Size]) -> List<Problem> {
+  as_text = starts.filter(start => {
+    holder = exchanges.get(exchanges.partition_point(exchange => exchange.end <= start))
+    holder?.sent is some(:dotted_message(some(_), _))
+  })
+
+  problems_at(:maybe_stand_in, client, as_text)
+}
+
 // Makes a warning for each of these positions in the client's file, which have to be in order.
 fn problems_at(kind: problems.Kind, client: [u8], starts: [Size]) -> List<Problem> {
   claim result.size == starts.size
