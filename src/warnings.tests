@@ -90,3 +90,32 @@ test "another message's failed chunk, or another command's failure, is no reason
   expect warnings("BDAT 4|hi|{each("RSET", "MAIL FROM:<y>")}|BDAT 0 LAST", "452|250|250") == []
   expect warnings("BDAT 4|hi|RCPT TO:<a>|BDAT 0 LAST", "250|550|250") == []
 }
+
+table Piece | text: Str {
+  word      | "a"
+  dot       | "."
+  bare_cr   | "\ra"
+  bare_lf   | "\n"
+  line_end  | "\r\n"
+}
+
+test "a dotted message is saved as it was written, or has a warning at its first extra dot" (
+  pieces: List<Piece>,
+  doubles_after_bare_lf: Bool,
+) {
+  written = pieces.map(piece => Text(piece.text)).join("") + "\r\n"
+  line_end = if doubles_after_bare_lf { "\n" } else { "\r\n" }
+  client = "DATA\r\n{written}".replace("{line_end}.", "{line_end}..") + "."
+  sent = wire(client)
+  all = transactions.group(session.read_session(sent, wire("354|250")).exchanges)
+  saved = all[0].message?.bytes else panic("it has a message")
+  found = warnings(client, "354|250")
+  for at, byte in written.bytes {
+    if saved[at] == byte { continue }
+    expect found == ["bare_lf_dots at client {2 + written[..at].count("\n")}"]
+    return
+  }
+
+  // Two dots that weren't doubled look just like one that was.
+  if doubles_after_bare_lf or not written.contains("\n..") { expect found == [] }
+}
