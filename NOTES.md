@@ -10,7 +10,7 @@
    message.
 2. Text in a message is never taken for a command.
 3. A message comes out as it was written: doubled leading dots are undone exactly once, and never
-   inside counted chunks.
+   inside counted chunks. Dots after a bare LF go by 16.
 4. Every recipient is listed once for each time they were named, with the reply that was meant for
    them, however the commands were batched.
 5. When the files don't show what happened, I'm told so, and don't get a guess.
@@ -29,7 +29,8 @@
 13. A message whose text was left out gives the same rows as it would with its text.
 14. No file is saved for a text that wasn't logged, and the other messages keep their numbers.
 15. A transcript's line end that the client never sent takes no reply.
-16. If a transcript's chunk splits a line end, I'm warned.
+16. If a saved message may have kept a doubled dot, or a transcript's chunk splits a line end, I'm
+    warned.
 17. A stand-in that the server answered at once is never read as text without a warning.
 
 ## Other rules

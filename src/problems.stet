@@ -16,6 +16,7 @@ pub type Kind =
   | unclear_retry
   | carried_over
   | maybe_delivered
+  | bare_lf_dots
   | bad_chunk
   | wrong_count
   | text_as_commands
@@ -43,6 +44,7 @@ pub table Kind.message(self) -> Str {
   :unclear_retry    => "this DATA may be the message's first line, so the replies before it weren't used"
   :carried_over     => "this message had no fresh start, so it may have gone to earlier recipients too"
   :maybe_delivered  => "this last chunk was accepted after a failed one, so the message may have been delivered"
+  :bare_lf_dots     => "two dots follow a bare LF here, so the saved message may have a dot too many"
   :bad_chunk        => "this BDAT can't be read, so the rest of the file wasn't read"
   :wrong_count      => "no command follows this chunk, so its count is wrong, and the rest wasn't read"
   :text_as_commands => "the server wasn't expecting this text, so its later replies weren't used"
@@ -70,11 +72,11 @@ pub table Kind.message_in_transcript(self) -> Str {
 // Whether the files contradict what was made of them, and don't merely end too soon.
 pub table Kind.is_contradiction(self) -> Bool {
   :cut_command or :cut_message or :encrypted or :unclear_data or :maybe_delivered => false
-  :cut_reply or :cut_transaction or :unclear_retry or :carried_over          => false
-  :no_reply or :unreadable_reply or :spare_reply or :odd_goodbye or :no_mark => false
-  :split_line_end or :maybe_stand_in                                         => false
-  :not_a_command or :bad_chunk or :wrong_count or :stray_goodbye             => true
-  :text_as_commands or :after_quit or :out_of_step or :not_smtp              => true
+  :cut_reply or :cut_transaction or :unclear_retry or :carried_over               => false
+  :no_reply or :unreadable_reply or :spare_reply or :odd_goodbye or :no_mark      => false
+  :bare_lf_dots or :split_line_end or :maybe_stand_in                             => false
+  :not_a_command or :bad_chunk or :wrong_count or :stray_goodbye                  => true
+  :text_as_commands or :after_quit or :out_of_step or :not_smtp                   => true
 }
 
 pub type Side = client | server

@@ -20,6 +20,7 @@ pub fn about(client: [u8], found: Session, all: [Transaction]) -> List<Problem> 
   var problems = found.problems
     + problems_at(:carried_over, client, carried_over(found.exchanges, all))
     + problems_at(:maybe_delivered, client, taken_after_failure(client, found.exchanges, all))
+    + problems_at(:bare_lf_dots, client, dots_after_bare_lf(client, found.exchanges))
 
   // If the two files end together, nothing is left over in either to show that they were cut short.
   if found.problems.is_empty() and all.last() is some(last) and last.is_open() {
@@ -163,6 +164,26 @@ fn is_last_chunk(client: [u8], exchange: Exchange) -> Bool {
   if exchange.sent is :chunk(_, true) { return true }
   command = commands.parse(commands.first_line(client[exchange.start..]))
   command is :start_chunk(some(chunk)) and chunk.is_last
+}
+
+// Some clients double a dot after a bare LF, and others don't, so there's no telling whether the
+// first of two was written. This finds the first such pair in each dotted message.
+fn dots_after_bare_lf(client: [u8], exchanges: [Exchange]) -> List<Size> {
+  // In a file with no CR LF, an LF is a line end, and the dots after it were undone.
+  if not client.contains("\r\n") { return [] }
+  exchanges.filter_map(exchange => {
+    if exchange.sent is not :dotted_message(some(_), _) { return none }
+    exchange.start + try first_bare_pair(client[exchange.start..exchange.end])
+  })
+}
+
+fn first_bare_pair(wire: [u8]) -> Size? {
+  var rest = 0
+  loop {
+    at = rest + try wire[rest..].find_bytes("\n..")
+    if wire.get(at - 1) != '\r' { return at + 1 }
+    rest = at + 1
+  }
 }
 
 pub spec fn is_at(problem: Problem, kind: problems.Kind, client: [u8], start: Int) -> Bool {

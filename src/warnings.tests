@@ -119,3 +119,18 @@ test "a dotted message is saved as it was written, or has a warning at its first
   // Two dots that weren't doubled look just like one that was.
   if doubles_after_bare_lf or not written.contains("\n..") { expect found == [] }
 }
+
+test "each message has its own such warning, even if it's unwanted or cut short" {
+  expect warnings("DATA|..|a\n..\n..|.|DATA|\n..|.", "354|250|354|250")
+    == ["bare_lf_dots at client 4", "bare_lf_dots at client 9"]
+  expect warnings("DATA|a\n..|.", "554").last() == "bare_lf_dots at client 3"
+  expect warnings("DATA|a\n..", "354").last() == "bare_lf_dots at client 3"
+}
+
+test "a single dot, a chunk, a message's first line or a file with no CR LF has none" {
+  expect warnings(each("DATA|a\n.b\n.|.", "DATA\n..|."), "354|250") == []
+  expect warnings("BDAT 6 LAST|a\n..", "250") == []
+  client = "DATA\na\n..\n.\n"
+  found = session.read_session(client, "354\n250\n")
+  expect about(client, found, transactions.group(found.exchanges)) == []
+}
