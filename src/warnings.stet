@@ -17,6 +17,13 @@ pub fn about(client: [u8], found: Session, all: [Transaction]) -> List<Problem> 
     }
   }
 
+  // So does a message that may have kept a doubled dot.
+  claim every exchange in found.exchanges {
+    if client.contains("\r\n") and may_keep_dot(exchange, client) {
+      any problem in result { problem.kind == :bare_lf_dots }
+    }
+  }
+
   var problems = found.problems
     + problems_at(:carried_over, client, carried_over(found.exchanges, all))
     + problems_at(:maybe_delivered, client, taken_after_failure(client, found.exchanges, all))
@@ -169,6 +176,10 @@ fn is_last_chunk(client: [u8], exchange: Exchange) -> Bool {
 // Some clients double a dot after a bare LF, and others don't, so there's no telling whether the
 // first of two was written. This finds the first such pair in each dotted message.
 fn dots_after_bare_lf(client: [u8], exchanges: [Exchange]) -> List<Size> {
+  claim every exchange in exchanges {
+    if client.contains("\r\n") and may_keep_dot(exchange, client) { not result.is_empty() }
+  }
+
   // In a file with no CR LF, an LF is a line end, and the dots after it were undone.
   if not client.contains("\r\n") { return [] }
   exchanges.filter_map(exchange => {
@@ -178,8 +189,16 @@ fn dots_after_bare_lf(client: [u8], exchanges: [Exchange]) -> List<Size> {
 }
 
 fn first_bare_pair(wire: [u8]) -> Size? {
+  claim if result is none { not has_bare_pair(wire) }
+
   var rest = 0
   loop {
+    invariant 0 <= rest <= wire.size and every at in 0..rest { not is_bare_pair(wire, at) }
+
+    prove every at in rest..wire.size {
+      if is_bare_pair(wire, at) { appears_at(wire[rest..], "\n..".bytes, at - rest) }
+    }
+
     at = rest + try wire[rest..].find_bytes("\n..")
     if wire.get(at - 1) != '\r' { return at + 1 }
     rest = at + 1
@@ -205,4 +224,23 @@ pub spec fn is_taken_after_failure(exchanges: [Exchange], start: Int, at: Int) -
 
 pub spec fn ends_within_line_end(exchange: Exchange, client: [u8]) -> Bool {
   exchange.sent is :chunk(bytes, _) and bytes.last() == '\r' and client.get(exchange.end) == '\n'
+}
+
+// Whether there's an LF here with no CR before it, and two dots after it.
+pub spec fn is_bare_pair(wire: [u8], at: Int) -> Bool {
+  0 <= at < wire.size - 2
+    and (at == 0 or wire[at - 1] != '\r')
+    and wire[at] == '\n'
+    and wire[at + 1] == '.'
+    and wire[at + 2] == '.'
+}
+
+pub spec fn has_bare_pair(wire: [u8]) -> Bool {
+  any at in 0..wire.size { is_bare_pair(wire, at) }
+}
+
+pub spec fn may_keep_dot(exchange: Exchange, client: [u8]) -> Bool {
+  exchange.sent is :dotted_message(some(_), _)
+    and exchange.start <= exchange.end <= client.size
+    and has_bare_pair(client[exchange.start..exchange.end])
 }
