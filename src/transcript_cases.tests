@@ -315,6 +315,24 @@ test "each chunk that splits a line end has a warning, and its LF takes no reply
   })
 }
 
+test "a byte order mark doesn't hide the first line" with scenarios {
+  log = "\u{feff}C: MAIL FROM:<s@x>|S: 250 ok|C: RCPT TO:<ann@x>|S: 550 no such user|"
+    + "C: RCPT TO:<bob@x>|S: 250 ok|C: BDAT 4 LAST|C: hi|S: 250 queued"
+  table = """
+    Session 1, at line 1
+    Message 1 from <s@x>: message-001.eml, 4 bytes
+      RECIPIENT  OUTCOME    STAGE    REPLY
+      <ann@x>    refused    address  550 no such user
+      <bob@x>    accepted   message  250 queued
+      Accepted for 1 of 2 recipients, 1 refused.
+
+    """
+  with_transcript(with_lf(log), () => {
+    expect run_command(read_transcript) == CommandResult { stdout: table }
+    expect read_file("out/message-001.eml") == "hi\r\n"
+  })
+}
+
 const readme: [u8] = embed "../README.md"
 const example: [u8] = embed "../examples/retry.log"
 
