@@ -33,3 +33,25 @@ test "unmarked lines are told apart by how they start" {
   expect parse(each(" \n", " === a\n", "== a\n", "Connected today\n", "* Connected to mx\n"))
     is [:stray]
 }
+
+const byte_order_mark = "\u{feff}"
+
+table Sample | text: Str {
+  command    | "C: NOOP"
+  indented   | " -> NOOP"
+  reply      | "S: 220 mx"
+  connection | "Connected to mx"
+  note       | "=== slow"
+  empty      | ""
+}
+
+test "a byte order mark at the very start changes no line" (samples: List<Sample>) {
+  transcript = samples.map(sample => Text(sample.text)).join(each("\n", "\r\n"))
+  expect parse(byte_order_mark + transcript) == parse(transcript)
+}
+
+test "anywhere else it's kept" (sample: Sample) {
+  expect parse("{byte_order_mark}{byte_order_mark}{sample.text}") is [:stray]
+  expect parse("\n{byte_order_mark}{sample.text}") is [:remark, :stray]
+  expect sides("C: {byte_order_mark}{sample.text}").0 == byte_order_mark + sample.text
+}
