@@ -19,8 +19,10 @@ table Mark          | text: Str | side: Side {
   unexpected_in_tls | "<~*"     | :server
 }
 
+const byte_order_mark = "\u{feff}"
+
 pub fn parse(transcript: [u8]) -> List<Line> {
-  var lines = List<Line>(), rest = transcript
+  var lines = List<Line>(), rest = transcript.strip_prefix(byte_order_mark) else transcript
   while not rest.is_empty() {
     (line, after) = rest.cut('\n')
     is_ended = after is not none

@@ -34,7 +34,7 @@ test "unmarked lines are told apart by how they start" {
     is [:stray]
 }
 
-const byte_order_mark = "\u{feff}"
+const bom = "\u{feff}"
 
 table Sample | text: Str {
   command    | "C: NOOP"
@@ -47,11 +47,11 @@ table Sample | text: Str {
 
 test "a byte order mark at the very start changes no line" (samples: List<Sample>) {
   transcript = samples.map(sample => Text(sample.text)).join(each("\n", "\r\n"))
-  expect parse(byte_order_mark + transcript) == parse(transcript)
+  expect parse(bom + transcript) == parse(transcript)
 }
 
 test "anywhere else it's kept" (sample: Sample) {
-  expect parse("{byte_order_mark}{byte_order_mark}{sample.text}") is [:stray]
-  expect parse("\n{byte_order_mark}{sample.text}") is [:remark, :stray]
-  expect sides("C: {byte_order_mark}{sample.text}").0 == byte_order_mark + sample.text
+  expect parse("{bom}{bom}{sample.text}") is [:stray]
+  expect parse("\n{bom}{sample.text}") is [:remark, :stray]
+  expect sides("C: {bom}{sample.text}").0 == bom + sample.text
 }
