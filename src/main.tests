@@ -350,3 +350,10 @@ test "two dots after a bare LF are kept, with one warning" with scenarios {
     expect read_file("out/message-001.eml") == "{text}\r\n"
   })
 }
+
+test "a connection that's refused before the client speaks has no messages" with scenarios {
+  with_session("", "554 no service", () => {
+    write_file("c", "")
+    expect run_command("c s out") == CommandResult { stdout: "No messages were found.\n" }
+  })
+}
