@@ -60,7 +60,9 @@ Reading
 - Only CR LF, a dot and CR LF end a message. LF does instead if the client's file has no CR LF at all.
 - The client's file has to start with a command. The server's greeting and its reply to QUIT may be
   missing. A failure at the top of the server's file is its greeting if the client starts with EHLO,
-  HELO or QUIT, unless its code is 500 to 504.
+  HELO or QUIT, or sent nothing, unless its code is 500 to 504.
+- The client's file may be empty only if the server's is just a whole greeting, with or without a
+  closing 421. A reply that lacks its line end isn't whole here, though it is in a transcript.
 - The address of a MAIL or a RCPT stands between the first `>` and the last `<` before it. Brackets
   don't count inside a pair of double quotes, or in a parameter. That's any word after the first
   that starts with letters, digits or hyphens and then `=`, counting words from after FROM: or TO:.

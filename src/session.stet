@@ -100,7 +100,9 @@ pub fn read_session(
   }
 
   // A file that starts in the middle of a message mustn't be read as commands.
-  if not commands.starts_with_command(client) { fail NotSmtp { side: :client } }
+  if not commands.starts_with_command(client) and not has_ended_at_greeting(client, parsed) {
+    fail NotSmtp { side: :client }
+  }
 
   // A file with no CR LF at all was typed or converted on Unix.
   line_end: dots.LineEnd = if client.contains("\r\n") { :crlf } else { :lf }
@@ -162,8 +164,14 @@ pub fn has_greeting(client: [u8], server: replies.Replies) -> Bool {
   claim if server.all.first() is some(first) and first.code < 400 { result == (first.code == 220) }
 
   first = server.all.first() else return false
-  is_at_start = commands.parse(commands.first_line(client)) is :hello(_) | :quit
+  is_at_start =
+    client.is_empty() or commands.parse(commands.first_line(client)) is :hello(_) | :quit
   first.could_be_greeting() and (first.code == 220 or is_at_start)
+}
+
+// A client that's refused as it connects may well send nothing.
+fn has_ended_at_greeting(client: [u8], server: replies.Replies) -> Bool {
+  client.is_empty() and server.is_only_greeting() and server.all.last()?.wire.last() == '\n'
 }
 
 fn Reader.read_command(edit self) {

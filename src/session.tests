@@ -107,6 +107,8 @@ test "a file that's cut short or damaged is reported" {
 test "files that aren't the two sides of a session are refused" {
   expect pairs("220 ready", "EHLO pc") fails NotSmtp { side: :server }
   expect pairs(each("", "Subject: hi|RCPT TO:<a>|."), "250") fails NotSmtp { side: :client }
+  expect pairs_in("", each("", "220-mx\r\n", "554 no ser")) fails NotSmtp { side: :client }
+  expect pairs_in("\r\n", wire("554")) fails NotSmtp { side: :client }
 }
 
 fn offers(client: Str, server: Str) -> List<Text> {

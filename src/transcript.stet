@@ -209,7 +209,11 @@ pub fn Part.read(self) -> Reading {
     }
   }
 
-  if @is_only_greeting() { return Reading { part: self, session: Session {} } }
+  // Here, unlike in two files, a mere greeting may lack its line end.
+  if @client.is_empty() and replies.parse(@server).is_only_greeting() {
+    return Reading { part: self, session: Session {} }
+  }
+
   found = session.read_session(
     @client, @server, @stand_ins, :transcript,
   ) catch session.NotSmtp { .. } {
@@ -217,16 +221,6 @@ pub fn Part.read(self) -> Reading {
   }
 
   Reading { part: self, session: found }
-}
-
-fn Part.is_only_greeting(self) -> Bool {
-  if not @client.is_empty() { return false }
-  parsed = replies.parse(@server)
-  parsed.unreadable_line is none and match parsed.all {
-    [greeting] => greeting.could_be_greeting()
-    [greeting, closing] => greeting.could_be_greeting() and closing.code == 421
-    else => false
-  }
 }
 
 // One session's place in the output. Its transactions are the summary's `start..end`.
