@@ -93,3 +93,16 @@ code=0
 timeout 60 "$PROGRAM" client server queued > table 2> errors || code=$?
 test "$code" = 1
 grep -q 'client:1000002: .* may have been delivered' errors
+
+# A million doubled dots after a CR LF, and then as many after a bare LF, which get one warning.
+awk 'BEGIN {
+  printf "DATA\r\n"
+  for (i = 0; i < 2000000; i++) printf "..%s\n", i < 1000000 ? "\r" : ""
+  printf "\r\n.\r\n"
+}' > client
+printf '%s\r\n' 354 250 > server
+code=0
+timeout 60 "$PROGRAM" client server bare > table 2> errors || code=$?
+test "$code" = 1
+test "$(wc -l < errors)" -eq 1
+grep -q 'client:1000003: .* bare LF' errors

@@ -59,3 +59,25 @@ test "$(grep -c ' accepted ' table)" = 100000
 test "$(grep -c ' deferred ' table)" = 100000
 test "$(ls -A left_out)" = message-200001.eml
 test "$(wc -l < left_out/message-200001.eml)" -eq 1000001
+
+# 100,000 refused stand-ins, each before a batch whose chunk holds a lone dot, and then as many
+# texts that may be stand-ins and chunks that split a line end. The folder isn't empty, so that the
+# run ends with code 3 once the session is read, and doesn't save that many files.
+awk 'BEGIN {
+  opening = "C: DATA\nS: 354\nC: 3 lines sent\nS: 451\n"
+  for (i = 0; i < 100000; i++) printf "%sC: RCPT TO:<b>\nC: BDAT 3 LAST\nC: .\nS: 250\nS: 250\n", opening
+  for (i = 0; i < 100000; i++) printf "%sC: BDAT 3\nC: .\nC: BDAT 2 LAST\nC: a\nS: 250\n", opening
+}' > log
+code=0
+timeout 60 "$PROGRAM" --transcript log . 2> errors || code=$?
+test "$code" = 3
+
+# A stand-in, and then a million lone dots in a chunk that ends where its last line's text does.
+awk 'BEGIN {
+  printf "C: DATA\nS: 354\nC: 3 lines sent\nS: 451\nC: RCPT TO:<b>\nC: BDAT 2999998 LAST\n"
+  for (i = 0; i < 1000000; i++) printf "C: .\n"
+  printf "S: 250\nS: 250\nC: MAIL FROM:<bad>\nS: 501\nC: QUIT\nS: 221\n"
+}' > log
+timeout 60 "$PROGRAM" --transcript log dots > table
+grep -q '^  <b> .* accepted ' table
+test "$(wc -c < dots/message-002.eml)" -eq 2999998
