@@ -1,9 +1,9 @@
 # Notes
 
 ## Open questions
-- Should a blank, `===` or `***` line between the 354 and a stand-in be skipped? For now only one
-  after the stand-in is. One before it breaks the session off, as it would before a text (rule 13).
-  The stand-in is then never read, so there are warnings and an empty `.partial` file.
+- Is a greeting that lacks its line end whole, if the client's file is empty? For now two such files
+  are refused, since the server's is cut short. A transcript of that line has no messages and no
+  warning.
 
 ## Rules that must always hold
 1. Nobody is shown as accepted unless the server accepted both their address and the finished
@@ -62,7 +62,7 @@ Reading
   missing. A failure at the top of the server's file is its greeting if the client starts with EHLO,
   HELO or QUIT, or sent nothing, unless its code is 500 to 504.
 - The client's file may be empty only if the server's is just a whole greeting, with or without a
-  closing 421. A reply that lacks its line end isn't whole here, though it is in a transcript.
+  closing 421.
 - The address of a MAIL or a RCPT stands between the first `>` and the last `<` before it. Brackets
   don't count inside a pair of double quotes, or in a parameter. That's any word after the first
   that starts with letters, digits or hyphens and then `=`, counting words from after FROM: or TO:.
@@ -102,7 +102,8 @@ When the two sides disagree
 - If those commands then run into a contradiction before the next 354, they're left out. They stay
   if the only fault is that QUIT got an ordinary 2xx or a failure, with at most a 421 after it.
 - After a message that was sent in spite of a refused DATA, or a chunk sent to a server that doesn't
-  know BDAT, no later reply is used, since that server answered the text as commands.
+  know BDAT, no later reply is used, since that server answered the text as commands. The earlier
+  ones are kept, even if a chunk only got that 500 or 502 because a reply was lost or added.
 
 Transcripts
 - A marked line has any leading spaces, a mark, and then a space or its end. What was sent is the
@@ -141,6 +142,8 @@ Stand-ins
 - If the session ends with neither, the line is a stand-in only if the client sent nothing but QUIT
   before any reply, and nothing but commands after it.
 - Lines past one that breaks the session off still count in telling a stand-in from text.
+- An empty, `===` or `***` line between the 354 and a stand-in breaks the session off, as it would
+  before a text. The stand-in is then never read, so there are warnings and an empty `.partial` file.
 - The warning that a line may be a stand-in goes to any line of a dotted message that's spelled as
   one, is the client's first since a 354, and has the server's as the next marked line.
 
