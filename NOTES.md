@@ -1,41 +1,25 @@
 # Notes
 
-## Open questions
-- Is a greeting that lacks its line end whole, if the client's file is empty? For now two such files
-  are refused, since the server's is cut short. A transcript of that line has no messages and no
-  warning.
-
 ## Rules that must always hold
 1. Nobody is shown as accepted unless the server accepted both their address and the finished
-   message.
+   message. If QUIT gets anything but a 221 or a 421, no reply after the last 354 counts as that.
 2. Text in a message is never taken for a command.
-3. A message comes out as it was written: doubled leading dots are undone exactly once, and never
-   inside counted chunks. Dots after a bare LF go by 16.
-4. Every recipient is listed once for each time they were named, with the reply that was meant for
-   them, however the commands were batched.
-5. When the files don't show what happened, I'm told so, and don't get a guess.
+3. A message comes out as it was written. Doubled leading dots are undone exactly once, and never
+   inside counted chunks, and a skipped line never leaves a hole. If it may have kept a doubled dot,
+   or a chunk that was read from a transcript splits a line end, I'm warned.
+4. Every recipient is listed once for each time they were named, by their whole address, whatever
+   name or parameters came with it. They have the reply that was meant for them, however the commands
+   were batched, so a line end that only the transcript has takes no reply.
+5. When the files don't show what happened, I'm told so, and don't get a guess. That includes a last
+   chunk that's accepted after a refused one, and a stand-in that the server answered at once but
+   that's read as text.
 6. None of my files is overwritten.
-7. If QUIT is answered with anything but 221 or 421, nobody is shown as accepted on the strength of a
-   reply after the last 354.
-8. A recipient is listed by their whole address, whatever name or parameters came with it. The limit
-   is that the first unquoted `>` ends an address, so `Ann <Sales> <ann@x>` is listed as `<Sales>`,
-   and `Ann -> Lee <lee@x>` as `<Ann>`.
-9. If the server accepted a message's last chunk after refusing an earlier one, I'm warned.
-10. Each session of a transcript gives the same rows and saved bytes as its two sides would as files,
-    whatever happened in the other sessions. A stand-in for a message's text goes by 13 and 14.
-11. No reply is used for another session's command, and no saved message holds another session's
-    lines.
-12. A skipped line never leaves a hole in a saved message.
-13. A message whose text was left out gives the same rows as it would with its text.
-14. No file is saved for a text that wasn't logged, and the other messages keep their numbers.
-15. A transcript's line end that the client never sent takes no reply.
-16. If a saved message may have kept a doubled dot, or a transcript's chunk splits a line end, I'm
-    warned.
-17. A stand-in that the server answered at once is never read as text without a warning.
+7. Each session of a transcript gives the same rows and saved bytes as its two sides would as files,
+   and never has another session's replies or lines. A message whose text wasn't logged has the same
+   rows and number as it would with its text, and no file.
 
 ## Other rules
 Outcomes
-- A recipient who was neither accepted, deferred nor refused is `abandoned` or `unknown`.
 - The first digit of a reply decides, so "552 too many recipients" is refused, though some clients
   would try again.
 - If MAIL failed, its reply decides for each recipient whose address wasn't accepted.
@@ -53,21 +37,21 @@ Outcomes
   gone to them too.
 
 Reading
-- Outside a transcript, a session is two files, one for each direction, with the bytes as they were
-  sent.
 - A session without QUIT is cut short only if the files end in the middle of a transaction.
 - A leading dot that isn't doubled is removed too, as RFC 5321 (4.5.2) tells the server to.
 - Only CR LF, a dot and CR LF end a message. LF does instead if the client's file has no CR LF at all.
 - The client's file has to start with a command. The server's greeting and its reply to QUIT may be
   missing. A failure at the top of the server's file is its greeting if the client starts with EHLO,
   HELO or QUIT, or sent nothing, unless its code is 500 to 504.
-- The client's file may be empty only if the server's is just a whole greeting, with or without a
-  closing 421.
+- The client's file may be empty only if the server's is just a greeting, with or without a closing
+  421. That file has to end with a line end, though such a session in a transcript needn't.
 - The address of a MAIL or a RCPT stands between the first `>` and the last `<` before it. Brackets
   don't count inside a pair of double quotes, or in a parameter. That's any word after the first
   that starts with letters, digits or hyphens and then `=`, counting words from after FROM: or TO:.
   With no such brackets, the address runs up to the first space outside quotes, or if it opens with
   `<`, from there to any `>`.
+- So `Ann <Sales> <ann@x>` is listed as `<Sales>`, and `Ann -> Lee <lee@x>` as `<Ann>`, in spite of
+  rule 4.
 - A blank line between commands takes a reply only if that reply is 500 to 502. Any other belongs to
   the next command.
 - A last reply that lacks its line end is used, with a warning unless it's a 221.
@@ -132,8 +116,8 @@ Transcripts
 Stand-ins
 - A stand-in is the client's first line after DATA, comes after the 354, and is one or more digits, a
   space and `lines sent`, with nothing else but any line end. It's a finished message with no text.
-- A logged message may open with the same words, and rules 2 and 3 then outrank 13 and 14. So the
-  line is text if the client sends anything but commands and chunks before the server's next reply.
+- A logged message may open with the same words, and rules 2 and 3 then outrank rule 7. So the line
+  is text if the client sends anything but commands and chunks before the server's next reply.
 - A server may refuse or hang up in the middle of a text, so only a reply below 400, or a second one
   that isn't a 421, shows that the message is over. The line is text if a lone dot comes before that.
 - That dot doesn't count if it would be in a chunk, or end a message that gets a 354, and only a
@@ -153,6 +137,5 @@ Output
 - A message whose end is in doubt is saved, with a warning, so it may hold later commands, even
   AUTH's. That takes a count that's too large, a lost lone dot, or an unknown command after a refused
   DATA.
-- Only their owner can read the saved messages.
 - A run that's killed may leave a hidden file that ends in `.saving~`, so the folder isn't empty.
 - Control characters and invalid UTF-8 in the table are shown as U+FFFD.
