@@ -56,6 +56,7 @@ Reading
   the next command.
 - A last reply that lacks its line end is used, with a warning unless it's a 221.
 - A pair of files holds one session, so nothing after QUIT is read.
+- A second `--transcript` replaces the first, whose file isn't read.
 - Reading stops at STARTTLS, unless it was refused or readable commands follow.
 - Reading stops at an unknown command, unless the server refused it. LMTP and BURL aren't supported.
   A private command that starts with X and has only letters and digits, such as XFORWARD, counts as
