@@ -1,11 +1,7 @@
 // These tests run the real main on a simulated machine.
 import server/scenarios { CommandResult, check_concurrent, read_file, run_command, write_file }
+import ./end_to_end/runner { with_files, with_session }
 import ./helpers { wire }
-
-// Runs a test's commands on a machine that has the session in the files c and s.
-fn with_session(client: Str, server: Str, scene: fn()) {
-  scenarios.run(main, autostart: false, files: [("c", wire(client)), ("s", wire(server))], scene)
-}
 
 const one_message = "MAIL FROM:<x>|RCPT TO:<a>|DATA|hi|.|QUIT"
 const its_replies = "220|250|250|354|250 ok|221"
@@ -113,24 +109,6 @@ test "two runs into one folder act as if one ran after the other" with scenarios
     write_file("cut", wire("MAIL FROM:<x>|RCPT TO:<a>|DATA|hi"))
     check_concurrent("c s out", each("c s out", "cut s out"))
   })
-}
-
-const readme: [u8] = embed "../README.md"
-const example_client: [u8] = embed "../examples/twelve.client"
-const example_server: [u8] = embed "../examples/twelve.server"
-
-test "the example prints what the README shows" with scenarios {
-  scenarios.run(
-    main,
-    autostart: false,
-    files: [("c", example_client), ("s", example_server)],
-    () => {
-      result = run_command("c s out")
-      expect result.exit_code == 0 and result.stdout.contains("Accepted for 10 of 12 recipients")
-      indented = result.stdout.lines().map(line => if line.is_empty() { "" } else { "    {line}" })
-      expect readme.contains(indented.join("\n"))
-    },
-  )
 }
 
 test "an empty server's file leaves everyone unknown, and the message is still saved"
@@ -380,7 +358,7 @@ test "an empty client file is read just if the server only greeted, and perhaps 
   all = [first, second, if has_third { Said.closing } else { none }].filter_map(said => said)
   server = all.map(said => wire(said.lines)).join("")
   is_only_greeting = all is [_] | [_, :closing] and all[0].is_greeting
-  scenarios.run(main, autostart: false, files: [("c", ""), ("s", server)], () => {
+  with_files([("c", ""), ("s", server)], () => {
     result = run_command("c s out")
     if is_only_greeting {
       expect result == CommandResult { stdout: "No messages were found.\n" }

@@ -1,8 +1,8 @@
 // Plays both sides of generated sessions, noting what really happened, and compares that with what
 // the program makes of the bytes. The playing shares no code with the program.
 import sim
-import server/scenarios { read_file_bytes, run_command, write_file }
-import ./main as program
+import server/scenarios { read_file_bytes, run_command }
+import ./end_to_end/runner { with_files }
 import ./marks
 import ./outcomes
 import ./problems
@@ -469,9 +469,7 @@ test "prints those outcomes and saves those messages" (
   has_lf_alone: Bool,
 ) with scenarios {
   played = play(Script { plans: [first, second], has_lf_alone })
-  scenarios.run(program.main, autostart: false, () => {
-    write_file("c", played.client)
-    write_file("s", played.server())
+  with_files([("c", played.client), ("s", played.server())], () => {
     result = run_command("c s out")
     expect result.exit_code == if played.doubts == [] { 0 } else { 1 }
     expect result.stderr.lines().map(line => Text(line.cut_text(": this last chunk").0))

@@ -1,21 +1,7 @@
 // These tests run the real main on transcripts that leave out a message's text.
-import server/scenarios { CommandResult, read_file, run_command, write_file }
-import ./helpers { wire }
-import ./main as program
-
-fn with_lf(lines: Str) -> Text { lines.replace("|", "\n") + "\n" }
-
-// Expects this table with no warning, and no file but the `saved` ones.
-fn expect_sound(log: Str, table: Str, saved: [(Str, Str)] = []) {
-  scenarios.run(program.main, autostart: false, files: [("log", log)], () => {
-    expect run_command("--transcript log out") == CommandResult { stdout: table }
-    for number in 1..=3 {
-      for name in ["message-00{number}.eml", "message-00{number}.partial"] {
-        expect read_file("out/{name}") == saved.first_where(it => it.0 == name)?.1
-      }
-    }
-  })
-}
+import server/scenarios { CommandResult, read_file, run_command }
+import ./end_to_end/runner { expect_saved, read_transcript, with_session, with_transcript }
+import ./helpers { wire, with_lf }
 
 test "a stand-in is a finished message, and has no file" with scenarios {
   log = "=== Trying mx:25...|=== Connected to mx.|<-  220 mx ESMTP| -> EHLO pc|<-  250-mx|"
@@ -33,7 +19,10 @@ test "a stand-in is a finished message, and has no file" with scenarios {
       Accepted for 1 of 2 recipients, 1 refused.
 
     """
-  expect_sound(with_lf(log), table)
+  with_transcript(with_lf(log), () => {
+    expect run_command(read_transcript) == CommandResult { stdout: table }
+    expect_saved([])
+  })
 }
 
 test "a stand-in under TLS takes a multiline refusal" with scenarios {
@@ -54,7 +43,10 @@ test "a stand-in under TLS takes a multiline refusal" with scenarios {
       Accepted for 0 of 2 recipients, 1 deferred, 1 refused.
 
     """
-  expect_sound(with_lf(log), table)
+  with_transcript(with_lf(log), () => {
+    expect run_command(read_transcript) == CommandResult { stdout: table }
+    expect_saved([])
+  })
 }
 
 test "a logged message keeps its number between two stand-ins" with scenarios {
@@ -83,7 +75,10 @@ test "a logged message keeps its number between two stand-ins" with scenarios {
       Accepted for 1 of 1 recipient.
 
     """
-  expect_sound(wire(log), table, [("message-002.eml", "hi\r\n")])
+  with_transcript(wire(log), () => {
+    expect run_command(read_transcript) == CommandResult { stdout: table }
+    expect_saved([("message-002.eml", "hi\r\n")])
+  })
 }
 
 test "a note after a stand-in is skipped, and the numbers run on" with scenarios {
@@ -111,7 +106,10 @@ test "a note after a stand-in is skipped, and the numbers run on" with scenarios
       Accepted for 1 of 1 recipient.
 
     """
-  expect_sound(with_lf(log), table)
+  with_transcript(with_lf(log), () => {
+    expect run_command(read_transcript) == CommandResult { stdout: table }
+    expect_saved([])
+  })
 }
 
 test "a 421 answers a stand-in, and the next session is read" with scenarios {
@@ -137,7 +135,10 @@ test "a 421 answers a stand-in, and the next session is read" with scenarios {
       Accepted for 1 of 1 recipient.
 
     """
-  expect_sound(with_lf(log), table)
+  with_transcript(with_lf(log), () => {
+    expect run_command(read_transcript) == CommandResult { stdout: table }
+    expect_saved([])
+  })
 }
 
 const up_to_bobs_chunk = "S: 220 mx|C: EHLO pc|S: 250-mx|S: 250-PIPELINING|S: 250 CHUNKING|"
@@ -161,7 +162,10 @@ test "a lone dot in a later chunk doesn't turn a stand-in into text" with scenar
       Accepted for 1 of 1 recipient.
 
     """
-  expect_sound(with_lf(log), table, [("message-002.eml", "hi\r\n.\r\n")])
+  with_transcript(with_lf(log), () => {
+    expect run_command(read_transcript) == CommandResult { stdout: table }
+    expect_saved([("message-002.eml", "hi\r\n.\r\n")])
+  })
 }
 
 test "if a 421 answers that batch, it's read as text, with a warning" with scenarios {
@@ -178,9 +182,8 @@ test "if a 421 answers that batch, it's read as text, with a warning" with scena
     """
   stderr = "smtp-unpack: log:12: "
     + "this line was read as text, but may be a stand-in, so later recipients may be missing\n"
-  scenarios.run(program.main, autostart: false, files: [("log", log)], () => {
-    expect run_command("--transcript log out")
-      == CommandResult { exit_code: 1, stdout: table, stderr }
+  with_transcript(log, () => {
+    expect run_command(read_transcript) == CommandResult { exit_code: 1, stdout: table, stderr }
     expect read_file("out/message-001.eml")
       == wire("12 lines sent|MAIL FROM:<s@x>|RCPT TO:<bob@x>|BDAT 7 LAST|hi")
   })
@@ -198,10 +201,8 @@ test "two files have no stand-ins" with scenarios {
       Accepted for 0 of 1 recipient, 1 unknown.
 
     """
-  scenarios.run(program.main, autostart: false, () => {
-    write_file("client", wire(client))
-    write_file("server", wire(server))
-    result = run_command("client server out")
+  with_session(client, server, () => {
+    result = run_command("c s out")
     expect result.exit_code == 1 and result.stdout == table and result.stderr.contains("middle")
     expect read_file("out/message-001.partial") == "12 lines sent\r\nQUIT\r\n"
   })

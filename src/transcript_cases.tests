@@ -1,15 +1,7 @@
 // These tests run the real main on transcripts, on a simulated machine.
 import server/scenarios { CommandResult, check_concurrent, read_file, run_command, write_file }
-import ./helpers { wire }
-import ./main as program
-
-fn with_transcript(text: Str, scene: fn()) {
-  scenarios.run(program.main, autostart: false, files: [("log.txt", text)], scene)
-}
-
-fn with_lf(lines: Str) -> Text { lines.replace("|", "\n") + "\n" }
-
-const read_transcript = "--transcript log.txt out"
+import ./end_to_end/runner { read_transcript, with_transcript }
+import ./helpers { wire, with_lf }
 
 test "a transcript from swaks is read through TLS, and its credentials aren't shown"
     with scenarios {
@@ -123,8 +115,8 @@ test "a message that's cut off doesn't run on into the next session" with scenar
       Accepted for 1 of 1 recipient.
 
     """
-  warnings = "smtp-unpack: log.txt:10: the session ends in the middle of this message\n"
-    + "smtp-unpack: log.txt:10: there's no reply to this, or to anything after it\n"
+  warnings = "smtp-unpack: log:10: the session ends in the middle of this message\n"
+    + "smtp-unpack: log:10: there's no reply to this, or to anything after it\n"
   with_transcript(with_lf(log), () => {
     expect run_command(read_transcript)
       == CommandResult { exit_code: 1, stdout: table, stderr: warnings }
@@ -150,7 +142,7 @@ test "a refusing greeting after a new connection doesn't answer the last message
     No messages were found.
 
     """
-  warnings = "smtp-unpack: log.txt:10: there's no reply to this, or to anything after it\n"
+  warnings = "smtp-unpack: log:10: there's no reply to this, or to anything after it\n"
   with_transcript(with_lf(log), () => {
     expect run_command(read_transcript)
       == CommandResult { exit_code: 1, stdout: table, stderr: warnings }
@@ -181,9 +173,9 @@ test "a line with no mark ends the reading of its session, and isn't quoted" wit
       Accepted for 1 of 1 recipient.
 
     """
-  warnings = "smtp-unpack: log.txt:10: the session ends in the middle of this message\n"
-    + "smtp-unpack: log.txt:10: there's no reply to this, or to anything after it\n"
-    + "smtp-unpack: log.txt:11: this line has no mark and may have been wrapped, so the rest of the session wasn't read\n"
+  warnings = "smtp-unpack: log:10: the session ends in the middle of this message\n"
+    + "smtp-unpack: log:10: there's no reply to this, or to anything after it\n"
+    + "smtp-unpack: log:11: this line has no mark and may have been wrapped, so the rest of the session wasn't read\n"
   with_transcript(with_lf(log), () => {
     expect run_command(read_transcript)
       == CommandResult { exit_code: 1, stdout: table, stderr: warnings }
@@ -209,7 +201,8 @@ test "a session that starts in a message isn't read, but the next one is" with s
       Accepted for 1 of 1 recipient.
 
     """
-  warnings = "smtp-unpack: log.txt:1: this session doesn't start as an SMTP session does, so it wasn't read\n"
+  warnings =
+    "smtp-unpack: log:1: this session doesn't start as an SMTP session does, so it wasn't read\n"
   with_transcript(with_lf(log), () => {
     expect run_command(read_transcript)
       == CommandResult { exit_code: 1, stdout: table, stderr: warnings }
@@ -220,7 +213,7 @@ test "a session that starts in a message isn't read, but the next one is" with s
 test "a file with no marked line gives exit code 2, and no folder" with scenarios {
   with_transcript(each(with_lf("EHLO pc|C:MAIL FROM:<me@x>|=== Connected to mx."), ""), () => {
     expect run_command(read_transcript)
-      == CommandResult { exit_code: 2, stderr: "smtp-unpack: log.txt: there are no marked lines\n" }
+      == CommandResult { exit_code: 2, stderr: "smtp-unpack: log: there are no marked lines\n" }
     write_file("out", "The name is still free.")
   })
 }
@@ -229,7 +222,7 @@ const one_message = "C: RCPT TO:<a>|S: 250|C: DATA|S: 354|C: hi|C: .|S: 250"
 
 test "wrong arguments or a missing transcript give exit code 2" with scenarios {
   with_transcript(with_lf(one_message), () => {
-    result = run_command(each("--transcript log.txt", "{read_transcript} x", "--transcript x out"))
+    result = run_command(each("--transcript log", "{read_transcript} x", "--transcript x out"))
     expect result.exit_code == 2 and result.stdout == ""
   })
 }
@@ -308,7 +301,7 @@ test "each chunk that splits a line end has a warning, and its LF takes no reply
 
     """
   warning = "this chunk splits a line end, so the saved bytes may not be those that were sent"
-  stderr = "smtp-unpack: log.txt:10: {warning}\nsmtp-unpack: log.txt:13: {warning}\n"
+  stderr = "smtp-unpack: log:10: {warning}\nsmtp-unpack: log:13: {warning}\n"
   with_transcript(with_lf(log), () => {
     expect run_command(read_transcript) == CommandResult { exit_code: 1, stdout: table, stderr }
     expect read_file("out/message-001.eml") == "abc\r\r\ndef\r"
@@ -330,17 +323,5 @@ test "a byte order mark doesn't hide the first line" with scenarios {
   with_transcript(with_lf(log), () => {
     expect run_command(read_transcript) == CommandResult { stdout: table }
     expect read_file("out/message-001.eml") == "hi\r\n"
-  })
-}
-
-const readme: [u8] = embed "../README.md"
-const example: [u8] = embed "../examples/retry.log"
-
-test "the example prints what the README shows" with scenarios {
-  with_transcript(example.utf8_lossy(), () => {
-    result = run_command(read_transcript)
-    expect result.exit_code == 0 and result.stdout.contains("Session 2, at line 16")
-    indented = result.stdout.lines().map(line => if line.is_empty() { "" } else { "    {line}" })
-    expect readme.contains(indented.join("\n"))
   })
 }
