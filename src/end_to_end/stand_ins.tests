@@ -1,7 +1,7 @@
-// These tests run the real main on transcripts that leave out a message's text.
+// Transcripts that leave out a message's text.
 import server/scenarios { CommandResult, read_file, run_command }
-import ./end_to_end/runner { expect_saved, read_transcript, with_session, with_transcript }
-import ./helpers { wire, with_lf }
+import ../helpers { wire, with_lf }
+import ./runner { expect_saved, read_transcript, with_session, with_transcript }
 
 test "a stand-in is a finished message, and has no file" with scenarios {
   log = "=== Trying mx:25...|=== Connected to mx.|<-  220 mx ESMTP| -> EHLO pc|<-  250-mx|"

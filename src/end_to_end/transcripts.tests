@@ -1,7 +1,7 @@
-// These tests run the real main on transcripts, on a simulated machine.
-import server/scenarios { CommandResult, check_concurrent, read_file, run_command, write_file }
-import ./end_to_end/runner { read_transcript, with_transcript }
-import ./helpers { wire, with_lf }
+// Reading the lines and the sessions of a transcript.
+import server/scenarios { CommandResult, read_file, run_command }
+import ../helpers { wire, with_lf }
+import ./runner { read_transcript, with_transcript }
 
 test "a transcript from swaks is read through TLS, and its credentials aren't shown"
     with scenarios {
@@ -207,104 +207,6 @@ test "a session that starts in a message isn't read, but the next one is" with s
     expect run_command(read_transcript)
       == CommandResult { exit_code: 1, stdout: table, stderr: warnings }
     expect read_file("out/message-001.eml") == "hi\r\n"
-  })
-}
-
-test "a file with no marked line gives exit code 2, and no folder" with scenarios {
-  with_transcript(each(with_lf("EHLO pc|C:MAIL FROM:<me@x>|=== Connected to mx."), ""), () => {
-    expect run_command(read_transcript)
-      == CommandResult { exit_code: 2, stderr: "smtp-unpack: log: there are no marked lines\n" }
-    write_file("out", "The name is still free.")
-  })
-}
-
-const one_message = "C: RCPT TO:<a>|S: 250|C: DATA|S: 354|C: hi|C: .|S: 250"
-
-test "wrong arguments or a missing transcript give exit code 2" with scenarios {
-  with_transcript(with_lf(one_message), () => {
-    result = run_command(each("--transcript log", "{read_transcript} x", "--transcript x out"))
-    expect result.exit_code == 2 and result.stdout == ""
-  })
-}
-
-test "a folder that holds anything is left alone" with scenarios {
-  with_transcript(with_lf(one_message), () => {
-    write_file("out/message-001.eml", "mine")
-    expect run_command(read_transcript)
-      == CommandResult { exit_code: 3, stderr: "smtp-unpack: out: the folder isn't empty\n" }
-    expect read_file("out/message-001.eml") == "mine"
-  })
-}
-
-test "two runs into one folder act as if one ran after the other" with scenarios {
-  with_transcript(with_lf("{one_message}|S: 220|{one_message}"), () => {
-    write_file("cut", with_lf("C: DATA|S: 354|C: hi"))
-    check_concurrent(read_transcript, each(read_transcript, "--transcript cut out"))
-  })
-}
-
-const up_to_ann = "S: 220 mx|C: EHLO pc|S: 250-mx|S: 250-PIPELINING|S: 250 CHUNKING|"
-  + "C: MAIL FROM:<s@x>|S: 250 ok|C: RCPT TO:<ann@x>|S: 250 ok"
-
-test "the line end after a chunk doesn't take the next chunk's refusal" with scenarios {
-  log = "{up_to_ann}|C: BDAT 2|C: he|S: 250 2 octets|C: BDAT 5 LAST|C: llo|S: 500 line too long|"
-    + "C: RSET|S: 250 flushed|S: 421 idle too long"
-  table = """
-    Session 1, at line 1
-    Extensions offered: PIPELINING, CHUNKING
-
-    Message 1 from <s@x>: message-001.eml, 7 bytes
-      RECIPIENT  OUTCOME    STAGE    REPLY
-      <ann@x>    refused    message  500 line too long
-      Accepted for 0 of 1 recipient, 1 refused.
-
-    """
-  with_transcript(with_lf(log), () => {
-    expect run_command(read_transcript) == CommandResult { stdout: table }
-    expect read_file("out/message-001.eml") == "hello\r\n"
-  })
-}
-
-test "nor the next sender's" with scenarios {
-  log = "{up_to_ann}|C: BDAT 2 LAST|C: he|S: 250 queued|C: MAIL FROM:<bad>|S: 501 bad sender|"
-    + "C: QUIT|S: 221 bye"
-  table = """
-    Session 1, at line 1
-    Extensions offered: PIPELINING, CHUNKING
-
-    Message 1 from <s@x>: message-001.eml, 2 bytes
-      RECIPIENT  OUTCOME    STAGE    REPLY
-      <ann@x>    accepted   message  250 queued
-      Accepted for 1 of 1 recipient.
-
-    Message 2 from <bad>: no text was seen
-      No recipients were named.
-
-    """
-  with_transcript(with_lf(log), () => {
-    expect run_command(read_transcript) == CommandResult { stdout: table }
-    expect read_file("out/message-001.eml") == "he"
-  })
-}
-
-test "each chunk that splits a line end has a warning, and its LF takes no reply" with scenarios {
-  log = "{up_to_ann}|C: BDAT 4|C: abc|S: 250 4 octets|C: BDAT 6 LAST|C:|C: def|S: 500 bad content|"
-    + "C: RSET|S: 250 flushed|S: 421 idle too long"
-  table = """
-    Session 1, at line 1
-    Extensions offered: PIPELINING, CHUNKING
-
-    Message 1 from <s@x>: message-001.eml, 10 bytes
-      RECIPIENT  OUTCOME    STAGE    REPLY
-      <ann@x>    refused    message  500 bad content
-      Accepted for 0 of 1 recipient, 1 refused.
-
-    """
-  warning = "this chunk splits a line end, so the saved bytes may not be those that were sent"
-  stderr = "smtp-unpack: log:10: {warning}\nsmtp-unpack: log:13: {warning}\n"
-  with_transcript(with_lf(log), () => {
-    expect run_command(read_transcript) == CommandResult { exit_code: 1, stdout: table, stderr }
-    expect read_file("out/message-001.eml") == "abc\r\r\ndef\r"
   })
 }
 
