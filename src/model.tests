@@ -3,12 +3,12 @@
 import sim
 import server/scenarios { read_file_bytes, run_command }
 import ./end_to_end/runner { with_files }
-import ./marks
 import ./outcomes
 import ./problems
 import ./session
 import ./transactions
-import ./transcript
+import ./transcript { Summary }
+import ./transcript_helpers { remarks, with_summary }
 import ./warnings
 
 // Yes comes up more often, so that most sessions get as far as a message.
@@ -740,8 +740,6 @@ fn Logger.add(edit self, attempt: Try, entries: [Entry], unmarked: (Int, Str)? =
   @expected.push(unpacked)
 }
 
-const remarks: List<Text> = ["", "=== response in 0.1s", "*** slow"]
-
 fn Unpacked.add_warning(edit self, kind: problems.Kind, line: Int) {
   @found.warnings.push(kind)
   @warning_lines.push(line)
@@ -776,10 +774,10 @@ fn as_two_files(
 
 fn Logger.unpack(self) -> List<Unpacked> {
   text = @lines.map(line => "{line}\n").join("").replace("\n", each("\n", "\r\n"))
-  lines = marks.parse(text)
-  parts = transcript.split(lines)
-  readings = parts.map(part => part.read())
-  summary = transcript.summarize(readings)
+  with_summary(text, sessions_in)
+}
+
+fn sessions_in(summary: Summary) -> List<Unpacked> {
   var all = List<Unpacked>()
   for section in summary.sections {
     var found = Found { offers: section.offers.map(offer => offer.entries.join(" ")) }
@@ -959,8 +957,5 @@ test "no damaged byte in a transcript makes the program panic" (
   logger.add(attempt, attempt.played(logging: logging).entries(attempt))
   var text = logger.lines.join("\n").into_bytes()
   text[Sim.below(text.size)] = byte
-  lines = marks.parse(text)
-  parts = transcript.split(lines)
-  readings = parts.map(part => part.read())
-  _ = transcript.summarize(readings)
+  with_summary(text, _ => {})
 }
