@@ -102,7 +102,10 @@ test "an address comes out whole, whatever name or parameters come with it" (
   expect_address(path + parameters.map(it => "{blank}{it.text}").join(""), mailbox.text)
 }
 
-test "so does one with no brackets of its own" (mailbox: Mailbox, parameters: List<Parameter>) {
+test "an address with no brackets comes out whole too" (
+  mailbox: Mailbox,
+  parameters: List<Parameter>,
+) {
   if mailbox == :empty { return }
   expect_address(mailbox.text + parameters.map(it => " {it.text}").join(""), mailbox.text)
 }

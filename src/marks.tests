@@ -50,7 +50,7 @@ test "a byte order mark at the very start changes no line" (samples: List<Sample
   expect parse(bom + transcript) == parse(transcript)
 }
 
-test "anywhere else it's kept" (sample: Sample) {
+test "a byte order mark anywhere but at the very start is kept" (sample: Sample) {
   expect parse("{bom}{bom}{sample.text}") is [:stray]
   expect parse("\n{bom}{sample.text}") is [:remark, :stray]
   expect sides("C: {bom}{sample.text}").0 == bom + sample.text

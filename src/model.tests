@@ -448,22 +448,22 @@ fn expect_true_messages(found: Found, played: Play) {
   }
 }
 
-test "finds every outcome and every message" (script: Script, refusal: Refusal) {
+test "a sound session gives every outcome and every message" (script: Script, refusal: Refusal) {
   played = play(script, refusal: refusal)
   expect unpack(played.client, played.server()) == played.truth()
 }
 
-test "finds them when the greeting is missing" (script: Script) {
+test "a missing greeting costs no outcome and no message" (script: Script) {
   played = play(script)
   expect unpack(played.client, played.replies[1..].join("")) == played.truth()
 }
 
-test "finds them when the server hangs up at any point" (script: Script) {
+test "a 421 at any point costs no outcome and no message" (script: Script) {
   played = play(script, hang_up_at: Sim.below(play(script).replies.size))
   expect unpack(played.client, played.server()) == played.truth()
 }
 
-test "prints those outcomes and saves those messages" (
+test "the command prints every outcome and saves every message" (
   first: Plan,
   second: Plan,
   has_lf_alone: Bool,
@@ -554,7 +554,7 @@ test "a reply that's lost or repeated says nothing false" (script: Script, is_lo
   expect_nothing_false(found, played)
 }
 
-test "without the 221, such a reply gives a warning or changes nothing" (
+test "without the 221, a lost or repeated reply gives a warning or changes nothing" (
   script: Script,
   is_lost: Bool,
 ) {

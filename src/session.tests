@@ -225,7 +225,7 @@ test "an unrecognized line that succeeds ends the reading" {
     == "other ?, unrecognized ?, out_of_step at server 3, not_a_command at client 2"
 }
 
-test "the usual variations aren't taken for a lost step" {
+test "a 220 to XCLIENT or a 214 to HELP isn't taken for a misplaced reply" {
   expect pairs("XCLIENT NAME=pc|HELP|QUIT", "220|220|214|221") == "other 220, other 214, quit 221"
 }
 

@@ -9,7 +9,7 @@ test "a stand-in has any of the client's marks, and any number" {
   expect after_354("{line}|S: 250") == "left out 250"
 }
 
-test "a line that's spelled any other way is text" {
+test "a line that's spelled almost as a stand-in is text" {
   line = each(
     "1 line sent",
     "1 Lines sent",
@@ -23,7 +23,7 @@ test "a line that's spelled any other way is text" {
   expect after_354("C: {line}|S: 250") == "[{line}|] 250, cut_message at 3"
 }
 
-test "so is one that isn't the first after a DATA and its 354" {
+test "a stand-in's words are text unless they come first after a DATA and its 354" {
   expect after_354("C: {each("hi", "DATA")}|C: #|S: 250").ends_with("|#|] 250, cut_message at 3")
   expect messages_in(wire("C: DATA|C: hi|S: 354|C: #|S: 250")) == "[hi|#|] 250, cut_message at 2"
   expect messages_in(wire("C: DATA|C: #|S: 354|S: 250")) == "[#|] 250, cut_message at 2"
@@ -64,25 +64,25 @@ test "a logged message may open with a stand-in's words" {
   expect after_354("C: {sent}|S: 250|C: QUIT|S: 221") == "[#|{text}] 250"
 }
 
-test "it's still text if the server fails it before the lone dot, but may be a stand-in" {
+test "a stand-in's words that are refused before a lone dot are text, with a warning" {
   expect after_354("C: #|S: 552-a|S: 552 b|C: RCPT TO:<x>|C: DATA|C: .")
     == "[#|RCPT TO:<x>|DATA|] 552, maybe_stand_in at 3"
   expect after_354("C: #|S: 552|S: 421|C: QUIT|C: .") == "[#|QUIT|] 552, maybe_stand_in at 3"
   expect after_354("C: #|S: 421|C: hi") == "[#|hi|] 421, cut_message at 3, maybe_stand_in at 3"
 }
 
-test "or if its lone dot was lost" {
+test "a message that opens with a stand-in's words is text though its lone dot was lost" {
   expect after_354("C: #|C: hi|S: 250") == "[#|hi|] 250, cut_message at 3"
 }
 
-test "or if it's cut off, whatever the next session holds" {
+test "a cut-off message that opens with a stand-in's words is text, whatever session follows" {
   line = each("hi", "RCPT TO:<x>")
   next = each("", "|S: 220|C: NOOP|S: 250", "|Connected to mx|C: NOOP|S: 250")
   expect after_354("C: #|C: {line}{next}") == "[#|{line}|] ?, cut_message at 3, no_reply at 3"
   expect after_354("C: #|C: {line}|S: 421|S: 554") == "[#|{line}|] 421, cut_message at 3"
 }
 
-test "or if an unmarked line breaks it off just after those words" {
+test "a message that's broken off just after a stand-in's words is text" {
   expect after_354("C: #|{each("", "=== a", "wrapped")}|C: QUIT|C: .|S: 250")
     == "[#|] ?, cut_message at 3, no_reply at 3, no_mark at 4"
 }
@@ -96,7 +96,7 @@ test "a lone dot in the next message is no text's end, if only a stand-in fits t
   expect after_354("C: #|{start}|{replies}|C: QUIT|S: 221") == "left out 451, [.{rest}|] {code}"
 }
 
-test "a few replies can show that, even if the session then goes wrong" {
+test "a few replies can show a stand-in, even if the session then goes wrong" {
   batch = "C: #|S: 451|C: RCPT TO:<b>|C: BDAT 3 LAST|C: .|S: 250"
   expect after_354("{batch}|S: 421") == "left out 451, [.|] 421"
   expect after_354(batch) == "left out 451, [.|] ?, no_reply at 6"
@@ -104,7 +104,7 @@ test "a few replies can show that, even if the session then goes wrong" {
   expect after_354("{batch}|S: 250|C: RSET|C: RSET|S: 421") == "left out 451, [.|] 250"
 }
 
-test "the next message may also have been sent ahead of its 354" {
+test "the message after a stand-in may have been sent ahead of its 354" {
   expect after_354("C: #|S: 451|C: RCPT TO:<b>|C: DATA|C: hi|C: .|S: 250|S: 354|S: 250")
     == "left out 451, [hi|] 250"
 }
@@ -117,22 +117,22 @@ test "a text that looks like a chunk stays text if the replies fit it, or fit ne
     == "[#|RCPT TO:<x>|BDAT 3|] ?, stray_goodbye at 8"
 }
 
-test "so does one whose lines the server answered as commands" {
+test "a text stays text if the server answered its lines as commands" {
   line = each("hi", "DATA")
   expect after_354("C: #|S: 552|C: {line}|C: .|S: 500|S: 500").starts_with("[#|{line}|] 552, spare")
 }
 
-test "the warning goes by the next marked line, even past a break" {
+test "the warning of a possible stand-in goes by the next marked line, even past a break" {
   expect after_354("C: #|{each("=== a", "wrapped")}|S: 451|C: hi|C: .")
     == "[#|] ?, cut_message at 3, no_reply at 3, maybe_stand_in at 3, no_mark at 4"
   expect after_354("C: #|C: hi|S: 451|C: #|S: 421|C: .") == "[#|hi|#|] 451"
 }
 
-test "a stand-in that's lost in an earlier one's text has the warning too" {
+test "a stand-in that's lost in an earlier one's text has a warning" {
   expect after_354("C: #|C: TURN|C: DATA|S: 250|S: 502|S: 354|C: #|S: 250")
     .ends_with("spare_reply at 7, maybe_stand_in at 9")
 }
 
-test "one that's never read has none" {
+test "a stand-in that's never read has no warning" {
   expect messages_in(wire("C: QUIT|S: 221|C: DATA|S: 354|C: #|S: 451|C: .")) == "after_quit at 3"
 }

@@ -18,7 +18,7 @@ test "a 220 begins a session at its first line" {
   expect starts("C: EHLO pc|S: 250-mx|S: 220 mx|C: XFORWARD a|S: 220 mx") == [1, 3, 5]
 }
 
-test "a 220 that answers STARTTLS or XCLIENT doesn't, but the next one does" {
+test "a 220 that answers STARTTLS or XCLIENT begins no session, but the next one does" {
   command = each("STARTTLS", "starttls ", "XCLIENT NAME=pc")
   expect starts("S: 220|C: {command}|S: 220-go|S: 220 on|S: 220 mx") == [1, 5]
   expect starts("C: NOOP|C:|C: {command}|C: EHLO pc|S: 250-a|S: 250 b|S: 220|S: 250") == [1]
@@ -31,7 +31,7 @@ test "a 220 doesn't answer a STARTTLS whose turn it isn't" {
   expect starts("C: NOOP|C: STARTTLS|S: 421|S: 220") == [1, 4]
 }
 
-test "nor one that's a message's text or a credential" {
+test "a 220 doesn't answer a STARTTLS that's a message's text or a credential" {
   before = each(
     "C: DATA|S: 354|C: ..",
     "C: NOOP|S: 250|C: DATA",
@@ -85,7 +85,7 @@ test "a session that's only a greeting has no warning" {
   expect warnings("{greeting}{each("", "|S: 421 bye", "|S: 421-too|S: 421 slow")}") == []
 }
 
-test "any other that two files would refuse can't be read" {
+test "a session that two files would refuse can't be read" {
   lines = each("S: 250", "S: 500", "S: 220-mx", "S: 220|S: 221", "S: 220|S: oops", "S: 220|C:")
   expect warnings("hello|{lines}") == ["not_smtp at 2"]
   expect warnings("hello|C: NOOP|S: oops") == ["not_smtp at 2"]
@@ -126,7 +126,7 @@ test "a remark ends the reading after a 354 or a BDAT, until the message or the 
   expect break_in(lines.replace("?", each(remarks))) == 4
 }
 
-test "so it does in the middle of a message that has had no 354" {
+test "a remark ends the reading in the middle of a message that has had no 354" {
   lines = each(
     "C: NOOP|C: DATA|C: hi|?|C: .|S: 250|S: 354|S: 250",
     "C: DATA|S: 554|C: hi|?|C: more|?|C: .",
@@ -137,7 +137,7 @@ test "so it does in the middle of a message that has had no 354" {
   expect break_in(lines.replace("?", each(remarks))) == 4
 }
 
-test "any other unmarked line ends the reading, but only between two lines of one session" {
+test "a stray line ends the reading, but only between two lines of one session" {
   line = each("x>", " ", "  === a", "C:MAIL")
   expect warnings("{line}|C: NOOP|S: 250|{line}|S: 220|C: NOOP|S: 250|{line}") == []
   expect warnings("S: 220|{line}|C: NOOP|{line}|S: 250") == ["no_mark at 2"]

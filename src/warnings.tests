@@ -70,7 +70,10 @@ test "whoever got the message is accepted, or there's a warning" (
   expect warnings(client, server).size == if is_accepted { 0 } else { 1 }
 }
 
-test "a fresh start leaves no such doubt" (has_mail: Bool, detours: List<Detour>) {
+test "a fresh start leaves no doubt about who got the message" (
+  has_mail: Bool,
+  detours: List<Detour>,
+) {
   (client, server) = with_detours(has_mail, detours, each("RSET", "EHLO pc", "MAIL FROM:<z>"))
   expect warnings(client, server) == []
 }
@@ -80,7 +83,7 @@ test "a last chunk that's accepted after any failed one is reported, even with n
     == ["maybe_delivered at client 5"]
 }
 
-test "so is one that's cut short in the client's file" {
+test "a last chunk that's accepted after a failed one is reported even if it's cut short" {
   expect warnings("BDAT 4|hi|BDAT 9 LAST|yo", "452|250{each("", "|421")}")
     == ["cut_message at client 3", "maybe_delivered at client 3"]
   expect warnings("BDAT 4|hi|BDAT 9|yo", "452|250") == ["cut_message at client 3"]
@@ -120,14 +123,14 @@ test "a dotted message is saved as it was written, or has a warning at its first
   if doubles_after_bare_lf or not written.contains("\n..") { expect found == [] }
 }
 
-test "each message has its own such warning, even if it's unwanted or cut short" {
+test "each message has its own warning of a bare LF, even if it's unwanted or cut short" {
   expect warnings("DATA|..|a\n..\n..|.|DATA|\n..|.", "354|250|354|250")
     == ["bare_lf_dots at client 4", "bare_lf_dots at client 9"]
   expect warnings("DATA|a\n..|.", "554").last() == "bare_lf_dots at client 3"
   expect warnings("DATA|a\n..", "354").last() == "bare_lf_dots at client 3"
 }
 
-test "a single dot, a chunk, a message's first line or a file with no CR LF has none" {
+test "a bare LF is harmless before one dot or a message, in a chunk, or in a file with no CR" {
   expect warnings(each("DATA|a\n.b\n.|.", "DATA\n..|."), "354|250") == []
   expect warnings("BDAT 6 LAST|a\n..", "250") == []
   client = "DATA\na\n..\n.\n"

@@ -23,7 +23,7 @@ test "a message that's queued after a refused chunk may have been delivered" wit
   })
 }
 
-test "one whose last chunk fails too gets no warning" with scenarios {
+test "a message whose last chunk fails after an earlier one gets no warning" with scenarios {
   client = "EHLO pc|MAIL FROM:<me@x>|RCPT TO:<a@x>|BDAT 4|hi|BDAT 4 LAST|yo|QUIT"
   server = "{ehlo_replies}|250 ok|250 ok|452 disk full|503 bad sequence|221 bye"
   table = """
@@ -61,7 +61,7 @@ test "the line end after a chunk doesn't take the next chunk's refusal" with sce
   })
 }
 
-test "nor the next sender's" with scenarios {
+test "the line end after a chunk doesn't take the next sender's refusal" with scenarios {
   log = "{up_to_ann}|C: BDAT 2 LAST|C: he|S: 250 queued|C: MAIL FROM:<bad>|S: 501 bad sender|"
     + "C: QUIT|S: 221 bye"
   table = """

@@ -16,7 +16,7 @@ test "a session that's cut short gives a partial file, warnings and exit code 1"
   })
 }
 
-test "so do two files that end together after a chunk" with scenarios {
+test "files that end together after a chunk give a partial file and a warning" with scenarios {
   with_session("MAIL FROM:<x>|RCPT TO:<a>|BDAT 4|hi", "220|250|250|250", () => {
     result = run_command("c s out")
     expect result.exit_code == 1 and result.stdout.contains("0 of 1 recipient, 1 unknown.")

@@ -168,7 +168,8 @@ test "a lone dot in a later chunk doesn't turn a stand-in into text" with scenar
   })
 }
 
-test "if a 421 answers that batch, it's read as text, with a warning" with scenarios {
+test "a stand-in is read as text, with a warning, if a 421 answers the batch after it"
+    with scenarios {
   log = with_lf("{up_to_bobs_chunk}|S: 421 closing")
   table = """
     Session 1, at line 1

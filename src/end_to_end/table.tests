@@ -3,7 +3,7 @@ import server/scenarios { CommandResult, read_file, run_command }
 import ./runner { with_session }
 import ./samples { ehlo_replies, offered }
 
-test "saves the messages and prints a table for each" with scenarios {
+test "each message is saved, and has its own table" with scenarios {
   client = "MAIL FROM:<x@a.org>|RCPT TO:<ann@b.org>|RCPT TO:<bö@b.org>|RCPT TO:<cy@b.org>|DATA|"
     + "..hi|.|MAIL FROM:<>|RCPT TO:<di>|RSET|DATA|bye|.|QUIT"
   server = "220|250|250|450 full|550-no such|550 user|354|250 queued|250|250|250|354|250|221"
