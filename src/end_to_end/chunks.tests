@@ -1,7 +1,7 @@
 // Messages that are sent in counted chunks, in two files and in transcripts.
 import server/scenarios { CommandResult, read_file, run_command }
 import ../helpers { with_lf }
-import ./runner { read_transcript, with_session, with_transcript }
+import ./runner { expect_saved, read_transcript, with_session, with_transcript }
 import ./samples { ehlo_replies, offered }
 
 test "a message that's queued after a refused chunk may have been delivered" with scenarios {
@@ -101,5 +101,26 @@ test "each chunk that splits a line end has a warning, and its LF takes no reply
   with_transcript(with_lf(log), () => {
     expect run_command(read_transcript) == CommandResult { exit_code: 1, stdout: table, stderr }
     expect read_file("out/message-001.eml") == "abc\r\r\ndef\r"
+  })
+}
+
+test "a DATA after a refused last chunk may have gone to that chunk's recipients" with scenarios {
+  client = "MAIL FROM:<s@x>|RCPT TO:<ann@x>|BDAT 4 LAST|hi|DATA|yo|.|QUIT"
+  server = "220 mx|250 ok|250 ok|504 not here|354 go|250 queued|221 bye"
+  table = """
+    Message 1 from <s@x>: message-001.eml, 4 bytes
+      RECIPIENT  OUTCOME    STAGE    REPLY
+      <ann@x>    refused    message  504 not here
+      Accepted for 0 of 1 recipient, 1 refused.
+
+    Message 2 with no MAIL command: message-002.eml, 4 bytes
+      No recipients were named.
+
+    """
+  stderr = "smtp-unpack: c:6: "
+    + "this message had no fresh start, so it may have gone to earlier recipients too\n"
+  with_session(client, server, () => {
+    expect run_command("c s out") == CommandResult { exit_code: 1, stdout: table, stderr }
+    expect_saved([("message-001.eml", "hi\r\n"), ("message-002.eml", "yo\r\n")])
   })
 }

@@ -1,7 +1,7 @@
 // Sessions in which the client sent nothing.
 import server/scenarios { CommandResult, run_command, write_file }
 import ../helpers { wire }
-import ./runner { with_files, with_session }
+import ./runner { expect_saved, read_transcript, with_files, with_session, with_transcript }
 
 test "a connection that's refused before the client speaks has no messages" with scenarios {
   with_session("", "554 no service", () => {
@@ -39,5 +39,21 @@ test "an empty client file is read just if the server only greeted, and perhaps 
     } else {
       expect result.exit_code == 2 and result.stdout == "" and result.stderr.contains("isn't the")
     }
+  })
+}
+
+test "a transcript's lone greeting needs no line end" with scenarios {
+  with_transcript(each("S: 554 no serv", "S: 220 mx\nS: 421 too bu"), () => {
+    expect run_command(read_transcript)
+      == CommandResult { stdout: "Session 1, at line 1\nNo messages were found.\n" }
+    expect_saved([])
+  })
+}
+
+test "two files are refused if their lone greeting has no line end" with scenarios {
+  with_files([("c", ""), ("s", "554 no serv")], () => {
+    stderr = "smtp-unpack: c: this isn't the client's side of an SMTP session\n"
+    expect run_command("c s out") == CommandResult { exit_code: 2, stderr }
+    expect_saved([])
   })
 }

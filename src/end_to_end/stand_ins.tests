@@ -208,3 +208,47 @@ test "two files have no stand-ins" with scenarios {
     expect read_file("out/message-001.partial") == "12 lines sent\r\nQUIT\r\n"
   })
 }
+
+test "a stand-in's words in the middle of a text don't hide the next session" with scenarios {
+  log = "S: 220 mx|C: MAIL FROM:<s@x>|S: 250 ok|C: RCPT TO:<ann@x>|S: 250 ok|C: DATA|S: 354 go|"
+    + "C: hi|C: 12 lines sent|S: 552 too big|C: STARTTLS|S: 220 mx|C: QUIT|S: 221 bye"
+  table = """
+    Session 1, at line 1
+    Message 1 from <s@x>: message-001.partial, 29 bytes
+      RECIPIENT  OUTCOME    STAGE    REPLY
+      <ann@x>    refused    message  552 too big
+      Accepted for 0 of 1 recipient, 1 refused.
+
+    Session 2, at line 12
+    No messages were found.
+
+    """
+  stderr = "smtp-unpack: log:8: the session ends in the middle of this message\n"
+  with_transcript(with_lf(log), () => {
+    expect run_command(read_transcript) == CommandResult { exit_code: 1, stdout: table, stderr }
+    expect_saved([("message-001.partial", "hi\r\n12 lines sent\r\nSTARTTLS\r\n")])
+  })
+}
+
+test "a chunk with a lone dot may be sent ahead of a stand-in's reply" with scenarios {
+  log = "S: 220 mx|C: MAIL FROM:<s@x>|S: 250 ok|C: RCPT TO:<ann@x>|S: 250 ok|C: DATA|S: 354 go|"
+    + "C: 12 lines sent|C: MAIL FROM:<s@x>|C: RCPT TO:<bob@x>|C: BDAT 7 LAST|C: hi|C: .|"
+    + "S: 250 queued A|S: 250 ok|S: 250 ok|S: 250 queued B|C: QUIT|S: 221 bye"
+  table = """
+    Session 1, at line 1
+    Message 1 from <s@x>: the text wasn't logged
+      RECIPIENT  OUTCOME    STAGE    REPLY
+      <ann@x>    accepted   message  250 queued A
+      Accepted for 1 of 1 recipient.
+
+    Message 2 from <s@x>: message-002.eml, 7 bytes
+      RECIPIENT  OUTCOME    STAGE    REPLY
+      <bob@x>    accepted   message  250 queued B
+      Accepted for 1 of 1 recipient.
+
+    """
+  with_transcript(with_lf(log), () => {
+    expect run_command(read_transcript) == CommandResult { stdout: table }
+    expect_saved([("message-002.eml", "hi\r\n.\r\n")])
+  })
+}

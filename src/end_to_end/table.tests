@@ -1,6 +1,6 @@
 // What the table shows of the extensions, the senders and the recipients.
 import server/scenarios { CommandResult, read_file, run_command }
-import ./runner { with_session }
+import ./runner { expect_saved, with_session }
 import ./samples { ehlo_replies, offered }
 
 test "each message is saved, and has its own table" with scenarios {
@@ -112,5 +112,24 @@ test "a blank line doesn't take the next recipient's refusal" with scenarios {
   with_session(client, server, () => {
     expect run_command("c s out") == CommandResult { stdout: offered + table }
     expect read_file("out/message-001.eml") == "hi\r\n"
+  })
+}
+
+test "a quote that's unclosed or escaped doesn't hide the address" with scenarios {
+  client = `MAIL FROM:<s@x>|RCPT TO:Ann 5" <ann@x>|RCPT TO:"b o"@x NOTIFY=NEVER|`
+    + `RCPT TO:"Cy \" <no>" <cy@x>|DATA|hi|.|QUIT`
+  server = "220 mx|250 ok|250 ok|550 no such user|250 ok|354 go|250 queued|221 bye"
+  table = """
+    Message 1 from <s@x>: message-001.eml, 4 bytes
+      RECIPIENT  OUTCOME    STAGE    REPLY
+      <ann@x>    accepted   message  250 queued
+      <"b o"@x>  refused    address  550 no such user
+      <cy@x>     accepted   message  250 queued
+      Accepted for 2 of 3 recipients, 1 refused.
+
+    """
+  with_session(client, server, () => {
+    expect run_command("c s out") == CommandResult { stdout: table }
+    expect_saved([("message-001.eml", "hi\r\n")])
   })
 }
