@@ -3,11 +3,12 @@
 import sim
 import server/scenarios { read_file_bytes, run_command }
 import ./end_to_end/runner { with_files }
+import ./extensions { Offer }
 import ./outcomes
-import ./problems
+import ./problems { Problem }
 import ./session
-import ./transactions
-import ./transcript { Summary }
+import ./transactions { Transaction }
+import ./transcript { Summary, Warning }
 import ./transcript_helpers { remarks, with_summary }
 import ./warnings
 
@@ -366,16 +367,24 @@ fn Play.send_chunks(
   (failed else to_last).settles("message")
 }
 
-data Found {
-  offers: List<Text> = [],
-  rows: List<Row> = [],
-  saved: List<Saved> = [],
-  doubts: List<Int> = [],  // The lines of the warnings that mail may have been delivered.
-  warnings: List<problems.Kind> = [],  // All the others, which a sound session never gets.
-}
+// What a session comes to, apart from its warnings.
+data Mail { offers: List<Text> = [], rows: List<Row> = [], saved: List<Saved> = [] }
 
-fn Play.truth(self) -> Found {
-  Found { offers: @offers, rows: @rows, saved: @saved, doubts: @doubts }
+fn mail_in(offers: [Offer], all: [Transaction]) -> Mail {
+  var mail = Mail { offers: offers.map(offer => offer.entries.join(" ")) }
+  for at, transaction in all {
+    number = at + 1
+    sender = transaction.sender?.address else ""
+    for verdict in outcomes.judge(transaction) {
+      mail.rows.push(Row { number, sender, address: verdict.address, fate: fate_in(verdict) })
+    }
+
+    if transaction.message is some(message) and message.is_logged {
+      mail.saved.push(Saved { number, bytes: message.bytes, is_finished: message.is_finished })
+    }
+  }
+
+  mail
 }
 
 fn fate_in(verdict: outcomes.Verdict) -> Fate {
@@ -383,33 +392,29 @@ fn fate_in(verdict: outcomes.Verdict) -> Fate {
   Fate { outcome: verdict.outcome.name, stage: verdict.stage.name, reply }
 }
 
+// What the program makes of two files.
+data Found { mail: Mail, warnings: List<Problem> }
+
 fn unpack(client: [u8], server: [u8]) -> Found {
   parsed = session.read_session(client, server)
   all = transactions.group(parsed.exchanges)
-  var found = Found { offers: parsed.offers().map(offer => offer.entries.join(" ")) }
-  for problem in warnings.about(client, parsed, all) {
-    if problem.kind == :maybe_delivered {
-      found.doubts.push(problem.line)
-    } else {
-      found.warnings.push(problem.kind)
-    }
-  }
-
-  found.add_transactions(all)
-  found
+  Found { mail: mail_in(parsed.offers(), all), warnings: warnings.about(client, parsed, all) }
 }
 
-fn Found.add_transactions(edit self, all: [transactions.Transaction]) {
-  for at, transaction in all {
-    number = at + 1
-    sender = transaction.sender?.address else ""
-    for verdict in outcomes.judge(transaction) {
-      @rows.push(Row { number, sender, address: verdict.address, fate: fate_in(verdict) })
-    }
+// The lines of the warnings that mail may have been delivered.
+fn Found.doubts(self) -> List<Int> {
+  @warnings.filter(it => it.kind == :maybe_delivered).map(it => Int(it.line))
+}
 
-    if transaction.message is some(message) and message.is_logged {
-      @saved.push(Saved { number, bytes: message.bytes, is_finished: message.is_finished })
-    }
+// All the other warnings, which a sound session never gets.
+fn Found.faults(self) -> List<problems.Kind> {
+  @warnings.map(it => it.kind).filter(kind => kind != :maybe_delivered)
+}
+
+fn truth_of(played: Play) -> Found {
+  Found {
+    mail: Mail { offers: played.offers, rows: played.rows, saved: played.saved },
+    warnings: played.doubts.map(line => Problem { kind: :maybe_delivered, side: :client, line }),
   }
 }
 
@@ -417,13 +422,13 @@ fn Found.add_transactions(edit self, all: [transactions.Transaction]) {
 // The reply at the end of a file may have lost some of its text.
 fn expect_nothing_false(found: Found, played: Play) {
   expect_true_messages(found, played)
-  expect found.offers.all(offer => played.offers.any(real => {
-    offer == real or (found.warnings.has(:cut_reply) and real.starts_with(offer))
+  expect found.mail.offers.all(offer => played.offers.any(real => {
+    offer == real or (found.faults().has(:cut_reply) and real.starts_with(offer))
   }))
 
-  expect found.doubts.all(line => played.doubts.has(line))
-  expect found.rows.size <= played.rows.size
-  for at, row in found.rows {
+  expect found.doubts().all(line => played.doubts.has(line))
+  expect found.mail.rows.size <= played.rows.size
+  for at, row in found.mail.rows {
     real = played.rows[at]
     expect row == Row { ..real, fate: row.fate }
     if row.fate.outcome == "unknown" {
@@ -437,10 +442,10 @@ fn expect_nothing_false(found: Found, played: Play) {
 
 // The last message may be cut short, even between the CR and the LF that follow its lone dot.
 fn expect_true_messages(found: Found, played: Play) {
-  expect found.saved.size <= played.saved.size
-  for at, saved in found.saved {
+  expect found.mail.saved.size <= played.saved.size
+  for at, saved in found.mail.saved {
     real = played.saved[at]
-    if saved.is_finished or at < found.saved.size - 1 {
+    if saved.is_finished or at < found.mail.saved.size - 1 {
       expect saved == real
     } else {
       expect saved.number == real.number and concat([real.bytes, "\r"]).starts_with(saved.bytes)
@@ -450,17 +455,17 @@ fn expect_true_messages(found: Found, played: Play) {
 
 test "a sound session gives every outcome and every message" (script: Script, refusal: Refusal) {
   played = play(script, refusal: refusal)
-  expect unpack(played.client, played.server()) == played.truth()
+  expect unpack(played.client, played.server()) == truth_of(played)
 }
 
 test "a missing greeting costs no outcome and no message" (script: Script) {
   played = play(script)
-  expect unpack(played.client, played.replies[1..].join("")) == played.truth()
+  expect unpack(played.client, played.replies[1..].join("")) == truth_of(played)
 }
 
 test "a 421 at any point costs no outcome and no message" (script: Script) {
   played = play(script, hang_up_at: Sim.below(play(script).replies.size))
-  expect unpack(played.client, played.server()) == played.truth()
+  expect unpack(played.client, played.server()) == truth_of(played)
 }
 
 test "the command prints every outcome and saves every message" (
@@ -501,7 +506,7 @@ test "a server's file that's cut short says nothing false" (script: Script) {
   server = played.server()
   found = unpack(played.client, server[..3 + Sim.below(server.size - 3)])
   expect_nothing_false(found, played)
-  if found.warnings == [] { expect found == played.truth() }
+  if found.faults() == [] { expect found == truth_of(played) }
 }
 
 test "files that end together are reported if that's in a transaction" (script: Script) {
@@ -512,7 +517,7 @@ test "files that end together are reported if that's in a transaction" (script: 
 
   // No readable command follows a STARTTLS that comes last, so that's reported as encrypted.
   is_encrypted = played.replies[pause.reply_count - 1].starts_with("220")
-  expect (found.warnings != []) == (pause.is_in_transaction or is_encrypted)
+  expect (found.faults() != []) == (pause.is_in_transaction or is_encrypted)
 }
 
 test "files that are both cut anywhere leave nothing unknown without a warning" (script: Script) {
@@ -524,15 +529,15 @@ test "files that are both cut anywhere leave nothing unknown without a warning" 
     server[..3 + Sim.below(server.size - 3)],
   )
   expect_nothing_false(found, played)
-  if found.warnings == [] {
-    expect found.rows.all(row => row.fate.outcome != "unknown")
-    expect found.saved == played.saved[..found.saved.size]
+  if found.faults() == [] {
+    expect found.mail.rows.all(row => row.fate.outcome != "unknown")
+    expect found.mail.saved == played.saved[..found.mail.saved.size]
   }
 }
 
 // A DATA that may be a second try is read as one, so a message that opens with that line loses it.
 fn Play.drop_opening_data(edit self, found: Found) {
-  for at, saved in found.saved {
+  for at, saved in found.mail.saved {
     if saved == @saved[at] { continue }
     rest = @saved[at].bytes.trim_start().strip_prefix("DATA{@eol}") else panic("it opens with DATA")
     @saved[at].bytes = copy rest
@@ -548,9 +553,9 @@ test "a reply that's lost or repeated says nothing false" (script: Script, is_lo
   found = unpack(played.client, replies.join(""))
 
   // Without its challenge, an empty credential is a blank line, which a server needn't answer.
-  if is_lost and played.replies[at].starts_with("334") and found == played.truth() { return }
-  expect found.warnings != []
-  if not is_lost and found.warnings.has(:unclear_retry) { played.drop_opening_data(found) }
+  if is_lost and played.replies[at].starts_with("334") and found == truth_of(played) { return }
+  expect found.faults() != []
+  if not is_lost and found.faults().has(:unclear_retry) { played.drop_opening_data(found) }
   expect_nothing_false(found, played)
 }
 
@@ -563,7 +568,7 @@ test "without the 221, a lost or repeated reply gives a warning or changes nothi
   at = 1 + Sim.below(replies.size - 1)
   if is_lost { _ = replies.remove(at) } else { replies.insert(at, copy replies[at]) }
   found = unpack(played.client, replies.join(""))
-  expect found.warnings != [] or found == played.truth()
+  expect found.faults() != [] or found == truth_of(played)
 }
 
 test "without the 221, a repeated reply still says nothing false" (script: Script) {
@@ -572,7 +577,7 @@ test "without the 221, a repeated reply still says nothing false" (script: Scrip
   at = 1 + Sim.below(replies.size - 1)
   replies.insert(at, copy replies[at])
   found = unpack(played.client, replies.join(""))
-  if found.warnings.has(:unclear_retry) { played.drop_opening_data(found) }
+  if found.faults().has(:unclear_retry) { played.drop_opening_data(found) }
   expect_nothing_false(found, played)
 }
 
@@ -586,7 +591,7 @@ test "a wrong reply to QUIT costs all that came after the last 354, and no more"
   replies = played.replies[..played.replies.size - 1]
   ending = each("", "221 bye{played.eol}", "421 bye{played.eol}")
   found = unpack(played.client, "{replies.join("")}{code} bye{played.eol}{ending}")
-  expect found.warnings.any(kind => kind.message().contains("QUIT"))
+  expect found.faults().any(kind => kind.message().contains("QUIT"))
   expect_nothing_false(found, played)
 
   // A reply's text starts with its position, as in "250 #7.".
@@ -594,15 +599,15 @@ test "a wrong reply to QUIT costs all that came after the last 354, and no more"
   for at, real in played.rows {
     position = real.fate.reply.cut('#').1?.cut('.').0.to_int()
     if position is some(n) and n < last_go_ahead {
-      expect found.rows[at] == real
-    } else if found.rows.get(at) is some(row) {
+      expect found.mail.rows[at] == real
+    } else if found.mail.rows.get(at) is some(row) {
       expect row.fate.reply == "-"
     }
   }
 
   // A server that merely has its own way to say goodbye loses no recipient and no message.
   if ending == "" and (code >= 400 or code == 250) {
-    expect found.rows.size == played.rows.size and found.saved == played.saved
+    expect found.mail.rows.size == played.rows.size and found.mail.saved == played.saved
   }
 }
 
@@ -696,7 +701,7 @@ fn Play.is_in_body(self, sent: Int, heard: Int) -> Bool {
 }
 
 // What the program should make of one session, or what it did.
-data Unpacked { first_line: Int, found: Found, warning_lines: List<Int> }
+data Unpacked { first_line: Int, mail: Mail = Mail {}, warnings: List<Warning> = [] }
 
 type Logger { lines: List<Text> = [], expected: List<Unpacked> = [] }
 
@@ -736,15 +741,11 @@ fn Logger.add(edit self, attempt: Try, entries: [Entry], unmarked: (Int, Str)? =
   }
 
   var unpacked = as_two_files(first_line, client, server, client_lines, server_lines)
-  if broken_at is some(line) { unpacked.add_warning(:no_mark, line) }
+  if broken_at is some(line) { unpacked.warnings.push(Warning { kind: :no_mark, line }) }
   @expected.push(unpacked)
 }
 
-fn Unpacked.add_warning(edit self, kind: problems.Kind, line: Int) {
-  @found.warnings.push(kind)
-  @warning_lines.push(line)
-}
-
+// Reads the two sides as files, and moves each warning to its line of the transcript.
 fn as_two_files(
   first_line: Int,
   client: Str,
@@ -752,24 +753,20 @@ fn as_two_files(
   client_lines: [Int],
   server_lines: [Int],
 ) -> Unpacked {
-  var unpacked = Unpacked { first_line, found: Found {}, warning_lines: [] }
   if client == "" {
     // The model's greeting has two lines.
-    if server_lines.size == 1 { unpacked.add_warning(:not_smtp, first_line) }
-    return unpacked
+    if server_lines.size != 1 { return Unpacked { first_line } }
+    return Unpacked { first_line, warnings: [Warning { kind: :not_smtp, line: first_line }] }
   }
 
-  parsed = session.read_session(client, server)
-  all = transactions.group(parsed.exchanges)
-  unpacked.found.offers = parsed.offers().map(offer => offer.entries.join(" "))
-  unpacked.found.add_transactions(all)
+  found = unpack(client, server)
   last_line = max(client_lines[client_lines.size - 1], server_lines[server_lines.size - 1])
-  for problem in warnings.about(client, parsed, all) {
+  moved = found.warnings.map(problem => {
     numbers = if problem.side == :client { client_lines } else { server_lines }
-    unpacked.add_warning(problem.kind, numbers.get(problem.line - 1) else last_line)
-  }
+    Warning { kind: problem.kind, line: numbers.get(problem.line - 1) else last_line }
+  })
 
-  unpacked
+  Unpacked { first_line, mail: found.mail, warnings: moved }
 }
 
 fn Logger.unpack(self) -> List<Unpacked> {
@@ -778,17 +775,15 @@ fn Logger.unpack(self) -> List<Unpacked> {
 }
 
 fn sessions_in(summary: Summary) -> List<Unpacked> {
-  var all = List<Unpacked>()
-  for section in summary.sections {
-    var found = Found { offers: section.offers.map(offer => offer.entries.join(" ")) }
-    found.add_transactions(summary.transactions[section.start..section.end])
-    all.push(Unpacked { first_line: section.first_line, found, warning_lines: [] })
-  }
+  var all = summary.sections.map(section => Unpacked {
+    first_line: section.first_line,
+    mail: mail_in(section.offers, summary.transactions[section.start..section.end]),
+  })
 
   for warning in summary.warnings {
     edit unpacked =
       all.last_where(it => it.first_line <= warning.line) else panic("it has a session")
-    unpacked.add_warning(warning.kind, warning.line)
+    unpacked.warnings.push(warning)
   }
 
   all
@@ -801,7 +796,7 @@ test "a transcript's sessions give every outcome and every message" (first: Try,
   expect unpacked == logger.expected
   for at, attempt in [first, second] {
     played = attempt.played()
-    expect unpacked[at].found.rows == played.rows and unpacked[at].found.saved == played.saved
+    expect unpacked[at].mail.rows == played.rows and unpacked[at].mail.saved == played.saved
   }
 }
 
@@ -838,11 +833,12 @@ test "a text that's left out changes no row, and no other message" (
   unpacked = logger.unpack()
   expect unpacked.map(it => it.first_line) == logger.expected.map(it => it.first_line)
   for at, attempt in attempts {
-    found = unpacked[at].found
+    mail = unpacked[at].mail
     with_text = attempt.played()
-    expect found.rows == with_text.rows and found.offers == with_text.offers
-    expect found.saved == attempt.played(logging: logging).saved
-    expect found.warnings == with_text.doubts.map(_ => problems.Kind.maybe_delivered)
+    expect mail.rows == with_text.rows and mail.offers == with_text.offers
+    expect mail.saved == attempt.played(logging: logging).saved
+    expect unpacked[at].warnings.map(it => it.kind)
+      == with_text.doubts.map(_ => problems.Kind.maybe_delivered)
   }
 }
 
@@ -892,12 +888,11 @@ test "a stand-in that's answered at once is found, or has a warning" (
 ) {
   hang_up_at: Int? = if is_hung_up { stand_in_turn + Sim.below(5) } else { none }
   (played, unpacked, line) = after_stand_in(answer, plan, hang_up_at)
-  found = unpacked.found
-  warning = found.warnings.find_where(kind => kind.message().contains("may be a stand-in"))
-  if warning is some(at) {
-    expect unpacked.warning_lines[at] == line and found.saved[0].number == 1
+  mail = unpacked.mail
+  if unpacked.warnings.first_where(it => it.kind == :maybe_stand_in) is some(warning) {
+    expect warning.line == line and mail.saved[0].number == 1
   } else {
-    expect found.rows == played.rows and found.saved == played.saved
+    expect mail.rows == played.rows and mail.saved == played.saved
   }
 }
 
