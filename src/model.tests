@@ -152,6 +152,7 @@ type Play {
   doubts: List<Int> = [],  // The line of each last chunk that was accepted after a failed one.
   pauses: List<Pause> = [],
   bodies: List<Body> = [],
+  stand_in_turns: List<Size> = [],  // The position of each reply to a stand-in.
   is_in_transaction: Bool = false,
   is_multiline: Bool = false,
   is_lenient: Bool = false,
@@ -320,6 +321,7 @@ fn Play.send_data(
   start = @client.size
   if logging == :left_out {
     @bodies.push(Body { start, end: start + stand_in.size, reply_count: @replies.size })
+    @stand_in_turns.push(@replies.size)
     @is_in_transaction = false
     return @say(stand_in, last.code_if_yes(250)).settles("message")
   }
@@ -545,38 +547,45 @@ fn Play.drop_opening_data(edit self, found: Found) {
   }
 }
 
-test "a reply that's lost or repeated says nothing false" (script: Script, is_lost: Bool) {
+type Mishap = lost | repeated
+
+// Loses or repeats one reply between the greeting and the goodbye. Returns the server's file
+// without that goodbye, and the reply.
+fn server_after(played: Play, mishap: Mishap) -> (Text, Text) {
+  var replies = copy played.replies[..played.replies.size - 1]
+  at = 1 + Sim.below(replies.size - 1)
+  match mishap {
+    :lost => _ = replies.remove(at)
+    :repeated => replies.insert(at, copy replies[at])
+  }
+
+  (replies.join(""), played.replies[at])
+}
+
+test "a reply that's lost or repeated says nothing false" (script: Script, mishap: Mishap) {
   var played = play(script)
-  var replies = copy played.replies
-  at = 1 + Sim.below(replies.size - 2)
-  if is_lost { _ = replies.remove(at) } else { replies.insert(at, copy replies[at]) }
-  found = unpack(played.client, replies.join(""))
+  (server, reply) = server_after(played, mishap)
+  found = unpack(played.client, server + played.replies[played.replies.size - 1])
 
   // Without its challenge, an empty credential is a blank line, which a server needn't answer.
-  if is_lost and played.replies[at].starts_with("334") and found == truth_of(played) { return }
+  if mishap == :lost and reply.starts_with("334") and found == truth_of(played) { return }
   expect found.faults() != []
-  if not is_lost and found.faults().has(:unclear_retry) { played.drop_opening_data(found) }
+  if mishap == :repeated and found.faults().has(:unclear_retry) { played.drop_opening_data(found) }
   expect_nothing_false(found, played)
 }
 
 test "without the 221, a lost or repeated reply gives a warning or changes nothing" (
   script: Script,
-  is_lost: Bool,
+  mishap: Mishap,
 ) {
   played = play(script)
-  var replies = copy played.replies[..played.replies.size - 1]
-  at = 1 + Sim.below(replies.size - 1)
-  if is_lost { _ = replies.remove(at) } else { replies.insert(at, copy replies[at]) }
-  found = unpack(played.client, replies.join(""))
+  found = unpack(played.client, server_after(played, mishap).0)
   expect found.faults() != [] or found == truth_of(played)
 }
 
 test "without the 221, a repeated reply still says nothing false" (script: Script) {
   var played = play(script)
-  var replies = copy played.replies[..played.replies.size - 1]
-  at = 1 + Sim.below(replies.size - 1)
-  replies.insert(at, copy replies[at])
-  found = unpack(played.client, replies.join(""))
+  found = unpack(played.client, server_after(played, :repeated).0)
   if found.faults().has(:unclear_retry) { played.drop_opening_data(found) }
   expect_nothing_false(found, played)
 }
@@ -668,13 +677,18 @@ fn Try.played(self, hang_up_at: Int? = none, logging: [Logging] = []) -> Play {
   )
 }
 
-fn Play.entries(self, attempt: Try) -> List<Entry> {
+// With `awaits_stand_ins`, the client waits for each stand-in's reply, whatever its pace.
+fn Play.entries(self, attempt: Try, awaits_stand_ins: Bool = false) -> List<Entry> {
   pace = attempt.pace
   var entries = List<Entry>(), sent = 0, heard = 0
   for at, pause in @pauses {
     is_last = at == @pauses.size - 1
     is_needed = @replies[at][..3] is "220" | "334" | "354"
-    waits = at == 0 or is_last or pace == :in_turn or (pace == :batched and is_needed)
+    waits = at == 0
+      or is_last
+      or pace == :in_turn
+      or (pace == :batched and is_needed)
+      or (awaits_stand_ins and @stand_in_turns.has(at))
     end = if attempt.ends_chunks { pause.client_size } else { @client.size }
     while sent < pause.client_size { entries.push(@next_sent(edit sent, end, heard)) }
     while waits and heard < pause.reply_count {
@@ -842,10 +856,9 @@ test "a text that's left out changes no row, and no other message" (
   }
 }
 
-// Plays a message that's left out and answered at once, and then the plan in one batch. Returns
-// that, what the program found, and the stand-in's line.
-fn after_stand_in(answer: Answer, plan: Plan, hang_up_at: Int?) -> (Play, Unpacked, Int) {
-  left_out = Plan {
+// A session that sends a message for Ann, and then the plan in one batch.
+fn after_first_message(answer: Answer, plan: Plan) -> Try {
+  first = Plan {
     ..plan,
     before: :nothing,
     sender: :yes,
@@ -854,9 +867,9 @@ fn after_stand_in(answer: Answer, plan: Plan, hang_up_at: Int?) -> (Play, Unpack
     last: answer,
   }
 
-  attempt = Try {
+  Try {
     opening: :extended,
-    plans: [left_out, plan],
+    plans: [first, plan],
     refusal: 550,
     pace: :batched,
     style: :plain,
@@ -864,30 +877,24 @@ fn after_stand_in(answer: Answer, plan: Plan, hang_up_at: Int?) -> (Play, Unpack
     has_remarks: false,
     ends_chunks: true,
   }
-
-  played = attempt.played(hang_up_at, [Logging.left_out])
-  var entries = played.entries(attempt)
-  at = entries.find_where(it => it.text.ends_with("lines sent")) else panic("it has a stand-in")
-  first_reply = entries[at..].find_where(it => not it.is_client) else panic("it's answered")
-  for moved in 0..played.replies[stand_in_turn].lines().size {
-    entries.insert(at + 1 + moved, entries.remove(at + first_reply + moved))
-  }
-
-  var logger = Logger {}
-  logger.add(attempt, entries)
-  (played, logger.unpack()[0], at + 1)
 }
-
-// The replies before the stand-in's are the greeting and those to EHLO, MAIL, RCPT and DATA.
-const stand_in_turn = 5
 
 test "a stand-in that's answered at once is found, or has a warning" (
   answer: Answer,
   plan: Plan,
   is_hung_up: Bool,
 ) {
-  hang_up_at: Int? = if is_hung_up { stand_in_turn + Sim.below(5) } else { none }
-  (played, unpacked, line) = after_stand_in(answer, plan, hang_up_at)
+  attempt = after_first_message(answer, plan)
+  logging = [Logging.left_out]
+  turn = attempt.played(logging: logging).stand_in_turns[0]
+  played = attempt.played(if is_hung_up { turn + Sim.below(5) } else { none }, logging)
+  entries = played.entries(attempt, awaits_stand_ins: true)
+  line = 1 + (entries.find_where(it => it.text.ends_with("lines sent")) else panic("it's there"))
+  expect not entries[line].is_client
+
+  var logger = Logger {}
+  logger.add(attempt, entries)
+  unpacked = logger.unpack()[0]
   mail = unpacked.mail
   if unpacked.warnings.first_where(it => it.kind == :maybe_stand_in) is some(warning) {
     expect warning.line == line and mail.saved[0].number == 1
