@@ -6,6 +6,7 @@ import ./problems { Problem, Side }
 import ./replies
 import ./session { Exchange, Session }
 import ./session_spec { is_bare_line_end }
+import ./stand_ins
 import ./transactions { Transaction }
 import ./transcript_spec { are_counts, end_of, has_no_hole, has_own_sides, sent_by }
 import ./warnings
@@ -34,11 +35,7 @@ pub fn find_sessions(lines: [Line]) -> List<Span> {
     }
 
     spans[spans.size - 1].end = at + 1
-    if dialogue.is_at_stand_in(lines[at..]) {
-      dialogue.add_stand_in()
-    } else {
-      dialogue.add(side, text)
-    }
+    _ = stand_ins.add_first_line(edit dialogue, lines[at..])
   }
 
   spans
@@ -104,8 +101,8 @@ fn unbroken_part(lines: [Line], first_line: Size) -> Part {
   claim if result.is_broken { lines[result.lines.size] is not :marked(_, _, _) }
   claim terminates
 
-  (first_break, stand_ins, likely_stand_ins) = follow(lines)
-  var end = first_break else lines.size
+  outline = follow(lines)
+  var end = outline.first_break else lines.size
   loop {
     decreases end
 
@@ -116,8 +113,8 @@ fn unbroken_part(lines: [Line], first_line: Size) -> Part {
       is_broken: end < lines.size,
       client: marks.wire_of(kept, :client),
       server: marks.wire_of(kept, :server),
-      stand_ins,
-      likely_stand_ins,
+      stand_ins: outline.stand_ins,
+      likely_stand_ins: outline.likely_stand_ins,
     }
 
     // A shorter session may be read differently, so it has to be checked again.
@@ -125,34 +122,41 @@ fn unbroken_part(lines: [Line], first_line: Size) -> Part {
   }
 }
 
-// Returns the first line that breaks the session off, and the offsets of the stand-ins and the
-// likely ones before it. It takes the whole session, since a text that's cut at the break could
-// pass for a stand-in.
-fn follow(lines: [Line]) -> (Size?, Set<Size>, List<Size>) {
-  claim if result.0 is some(at) { at < lines.size and lines[at] is not :marked(_, _, _) }
-  claim every line in lines[..result.0 else lines.size] { line is :marked(_, _, _) | :remark }
-  claim are_counts(result.1, lines)
+// The first line that breaks a session off, and what its Part needs of the stand-ins before that.
+data Outline {
+  first_break: Size? = none,
+  stand_ins: Set<Size> = Set(),
+  likely_stand_ins: List<Size> = [],
+}
 
-  var dialogue = Dialogue(), stand_ins = Set<Size>(), likely = List<Size>(), offset: Size = 0
+// This takes the whole session, since a text that's cut at the break could pass for a stand-in.
+fn follow(lines: [Line]) -> Outline {
+  claim if result.first_break is some(at) { at < lines.size and lines[at] is not :marked(_, _, _) }
+  claim every line in lines[..result.first_break else lines.size] {
+    line is :marked(_, _, _) | :remark
+  }
+
+  claim are_counts(result.stand_ins, lines)
+
+  var dialogue = Dialogue(), outline = Outline {}, offset: Size = 0
   for at, line in lines {
     invariant offset == sent_by(:client, lines[..at]).size
 
-    if dialogue.is_at_likely_stand_in(lines[at..]) { likely.push(offset) }
-    match line {
-      :marked(_, _, _) if dialogue.is_at_stand_in(lines[at..]) => {
-        dialogue.add_stand_in()
-        stand_ins.add(offset)
-      }
+    if line is :remark and not dialogue.is_in_message() { continue }
+    if line is not :marked(_, _, _) {
+      outline.first_break = at
+      return outline
+    }
 
-      :marked(side, text, _) => dialogue.add(side, text)
-      :remark if not dialogue.is_in_message() => {}
-      else => return (at, stand_ins, likely)
+    if stand_ins.add_first_line(edit dialogue, lines[at..]) is some(candidate) {
+      if candidate.is_stand_in { outline.stand_ins.add(offset) }
+      if candidate.is_answered_at_once { outline.likely_stand_ins.push(offset) }
     }
 
     offset += line.size_for(:client)
   }
 
-  (none, stand_ins, likely)
+  outline
 }
 
 // A message may be sent ahead of its 354, or without one, and then only the reader knows where it
