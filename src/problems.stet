@@ -82,3 +82,26 @@ pub table Kind.is_contradiction(self) -> Bool {
 pub type Side = client | server
 
 pub data Problem { kind: Kind, side: Side, line: Size }
+
+// Turns offsets in the client's file into lines. There may be a warning for every transaction, so
+// the count goes on from the last one.
+pub type LineCounter { pub readonly client: [u8], at: Size = 0, line: Size = 1 }
+  claim @at <= @client.size and @line == 1 + @client[..@at].count(byte => byte == '\n')
+
+pub fn LineCounter.new(client: [u8]) -> LineCounter { LineCounter { client } }
+
+pub fn LineCounter.problem_at(edit self, kind: Kind, offset: Size) -> Problem {
+  claim is_at(result, kind, @client, offset) and @client == old @client
+
+  if offset < @at { (@at, @line) = (0, 1) }
+  @line += @client[@at..offset].count(byte => byte == '\n')
+  @at = offset
+  Problem { kind, side: :client, line: @line }
+}
+
+pub spec fn is_at(problem: Problem, kind: Kind, client: [u8], start: Int) -> Bool {
+  problem.kind == kind
+    and problem.side == :client
+    and 0 <= start <= client.size
+    and problem.line == 1 + client[..start].count(byte => byte == '\n')
+}

@@ -6,7 +6,7 @@
 import ./commands { Chunk, Command }
 import ./dots
 import ./extensions { Offer }
-import ./problems { Problem }
+import ./problems { LineCounter, Problem }
 import ./replies { Reply }
 import ./session_spec {
   awaits_message, end_of, follows, is_answered, is_bare_line_end, is_blank, is_command_line,
@@ -107,7 +107,8 @@ pub fn read_session(
   // A file with no CR LF at all was typed or converted on Unix.
   line_end: dots.LineEnd = if client.contains("\r\n") { :crlf } else { :lf }
   first_reply: Size = if has_greeting(client, parsed) { 1 } else { 0 }
-  var reader = Reader { client, line_end, stand_ins, source, server: parsed, first_reply }
+  lines = LineCounter(client)
+  var reader = Reader { client, lines, line_end, stand_ins, source, server: parsed, first_reply }
   while reader.at < client.size {
     // A message is read along with its command, so each turn starts outside of one.
     invariant reader.is_between_commands()
@@ -123,6 +124,7 @@ pub fn read_session(
 
 type Reader {
   client: [u8],
+  lines: LineCounter,
   line_end: dots.LineEnd,
   stand_ins: Set<Size>,
   source: Source,
@@ -133,10 +135,9 @@ type Reader {
   sure_count: Size = 0,  // How many exchanges are known to have the right reply.
   // The first refused DATA since then, if commands seemed to follow.
   unsure_refusal: Place? = none,
-  is_matching: Bool = true,          // False once no more replies can be matched.
-  is_signing_in: Bool = false,       // True from an AUTH until the next MAIL or RCPT.
-  offers_chunking: Bool? = none,     // This is none until an EHLO or a HELO succeeds.
-  reported: Position = Position {},  // Where the last warning about the client's file was.
+  is_matching: Bool = true,       // False once no more replies can be matched.
+  is_signing_in: Bool = false,    // True from an AUTH until the next MAIL or RCPT.
+  offers_chunking: Bool? = none,  // This is none until an EHLO or a HELO succeeds.
   session: Session = Session {},
 }
   claim @at <= @client.size
@@ -155,7 +156,6 @@ type Reader {
   }
   claim if @session.problems.is_empty() { @is_matching and is_answered(@session.exchanges) }
 
-data Position { at: Size = 0, line: Size = 1 }
 data Place { exchange_count: Size, started_at: Size }
 
 // The greeting answers no command. A capture that started late has none, so a failure is only taken
@@ -592,11 +592,7 @@ fn Reader.stop(edit self, kind: problems.Kind) {
 }
 
 fn Reader.report_client(edit self, kind: problems.Kind) {
-  // There may be a warning for every transaction, so the count goes on from the last one.
-  if @started_at < @reported.at { @reported = Position {} }
-  line = @reported.line + @client[@reported.at..@started_at].count(byte => byte == '\n')
-  @reported = Position { at: @started_at, line }
-  @session.problems.push(Problem { kind, side: :client, line })
+  @session.problems.push(@lines.problem_at(kind, @started_at))
 }
 
 fn Reader.report_server(edit self, kind: problems.Kind, line: Size) {

@@ -1,7 +1,7 @@
 // Collects the reasons not to trust that two files tell the whole story.
 import ./commands
 import ./outcomes { has_class, has_failed }
-import ./problems { Problem }
+import ./problems { LineCounter, Problem, is_at }
 import ./session { Exchange, Session }
 import ./transactions { Transaction }
 
@@ -31,8 +31,7 @@ pub fn about(client: [u8], found: Session, all: [Transaction]) -> List<Problem> 
 
   // If the two files end together, nothing is left over in either to show that they were cut short.
   if found.problems.is_empty() and all.last() is some(last) and last.is_open() {
-    line = 1 + client.trim_end().count(byte => byte == '\n')
-    problems.push(Problem { kind: :cut_transaction, side: :client, line })
+    problems.append(problems_at(:cut_transaction, client, [client.trim_end().size]))
   }
 
   problems
@@ -84,22 +83,13 @@ pub fn about_stand_ins(client: [u8], exchanges: [Exchange], starts: [Size]) -> L
   problems_at(:maybe_stand_in, client, as_text)
 }
 
-// Makes a warning for each of these positions in the client's file, which have to be in order.
+// Makes a warning for each of these offsets in the client's file.
 fn problems_at(kind: problems.Kind, client: [u8], starts: [Size]) -> List<Problem> {
   claim result.size == starts.size
   claim every at, start in starts { is_at(result[at], kind, client, start) }
 
-  var problems = List<Problem>(), counted = 0, line: Size = 1
-  for start in starts {
-    invariant 0 <= counted <= client.size
-      and line == 1 + client[..counted].count(byte => byte == '\n')
-
-    line += client[counted..start].count(byte => byte == '\n')
-    counted = start
-    problems.push(Problem { kind, side: :client, line })
-  }
-
-  problems
+  var lines = LineCounter(client)
+  starts.map(start => lines.problem_at(kind, start))
 }
 
 // A transaction may be ended by a command that failed, such as a last chunk, while the server keeps
@@ -203,13 +193,6 @@ fn first_bare_pair(wire: [u8]) -> Size? {
     if wire.get(at - 1) != '\r' { return at + 1 }
     rest = at + 1
   }
-}
-
-pub spec fn is_at(problem: Problem, kind: problems.Kind, client: [u8], start: Int) -> Bool {
-  problem.kind == kind
-    and problem.side == :client
-    and 0 <= start <= client.size
-    and problem.line == 1 + client[..start].count(byte => byte == '\n')
 }
 
 // Whether the exchange `at` is a last chunk that got a 2xx, after a chunk since `start` had failed.
