@@ -11,8 +11,9 @@ import ./marks
 import ./problems { Side }
 import ./report
 import ./session
+import ./summary { Summary, summarize }
 import ./transactions { Transaction }
-import ./transcript { Summary }
+import ./transcript
 import ./warnings
 
 // No file is replaced, renamed or removed. The only way to write one fails if its name is taken.
@@ -127,7 +128,7 @@ fn unpack_files(sides: Sides, folder: Path) -> u8 {
   all = transactions.group(found.exchanges)
   save_and_print(folder, all, add => write_session(found.offers(), all, 0, add))
 
-  problems = warnings.about(client, found, all)
+  problems = warnings.about_files(client, found, all)
   for problem in problems {
     _ = report_error(1, "{sides.name_of(problem.side)}:{problem.line}: {problem.kind.message()}")
   }
@@ -144,7 +145,7 @@ fn unpack_transcript(file: cli.File, folder: Path) -> u8 {
   }
 
   readings = parts.map(part => part.read())
-  summary = transcript.summarize(readings)
+  summary = summarize(readings)
   save_and_print(folder, summary.transactions, add => write_sessions(summary, add))
 
   for warning in summary.warnings {

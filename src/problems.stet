@@ -1,4 +1,5 @@
-// The reasons why a pair of files may not tell the whole story of a session.
+// The reasons why two files or a transcript may not tell the whole story of a session, with the
+// words and the line that a warning gives for each.
 
 pub type Kind =
   | cut_command
@@ -81,6 +82,7 @@ pub table Kind.is_contradiction(self) -> Bool {
 
 pub type Side = client | server
 
+// The line is that of one side's file, counting from 1.
 pub data Problem { kind: Kind, side: Side, line: Size }
 
 // Turns offsets in the client's file into lines. There may be a warning for every transaction, so

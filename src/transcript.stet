@@ -1,15 +1,11 @@
 // Splits a transcript into its sessions, and reads each as if its sides were two files.
 import ./dialogue { Dialogue }
-import ./extensions { Offer }
 import ./marks { Line }
-import ./problems { Problem, Side }
 import ./replies
 import ./session { Exchange, Session }
 import ./session_spec { is_bare_line_end }
 import ./stand_ins
-import ./transactions { Transaction }
 import ./transcript_spec { are_counts, end_of, has_no_hole, has_own_sides, sent_by }
-import ./warnings
 
 // A session's lines are `start..end`, counting from 0. The first and the last of them are marked.
 pub data Span { start: Size, end: Size }
@@ -225,90 +221,4 @@ pub fn Part.read(self) -> Reading {
   }
 
   Reading { part: self, session: found }
-}
-
-// One session's place in the output. Its transactions are the summary's `start..end`.
-pub data Section {
-  first_line: Size,
-  is_readable: Bool,
-  offers: List<Offer>,
-  start: Size,
-  end: Size,
-}
-
-// The line is the transcript's, counting from 1.
-pub data Warning { kind: problems.Kind, line: Size }
-
-pub data Summary {
-  sections: List<Section> = [],
-  transactions: List<Transaction> = [],
-  warnings: List<Warning> = [],
-}
-
-pub fn summarize(readings: [Reading]) -> Summary {
-  // Each session has the transactions of its own exchanges, and no others.
-  claim result.sections.size == readings.size
-  claim every at, section in result.sections {
-    section.start <= section.end <= result.transactions.size and match readings[at].session {
-      some(found) =>
-        result.transactions[section.start..section.end] == transactions.group(found.exchanges)
-      none => section.start == section.end
-    }
-  }
-
-  var summary = Summary {}
-  for reading in readings {
-    part = reading.part
-    start = summary.transactions.size
-    if reading.session is some(found) {
-      all = transactions.group(found.exchanges)
-      faults = warnings.about(part.client, found, all)
-        + warnings.about_split_line_ends(part.client, found.exchanges)
-        + warnings.about_stand_ins(part.client, found.exchanges, part.likely_stand_ins)
-      summary.warnings.append(part.locate(faults))
-      summary.transactions.append(all)
-    } else {
-      summary.warnings.push(Warning { kind: :not_smtp, line: part.first_line })
-    }
-
-    if part.is_broken {
-      summary.warnings.push(Warning { kind: :no_mark, line: part.first_line + part.lines.size })
-    }
-
-    summary.sections.push(Section {
-      first_line: part.first_line,
-      is_readable: reading.session is not none,
-      offers: reading.session?.offers() else [],
-      start,
-      end: summary.transactions.size,
-    })
-  }
-
-  summary
-}
-
-// Turns the lines of each side's file into the transcript's.
-fn Part.locate(self, found: [Problem]) -> List<Warning> {
-  if found.is_empty() { return [] }
-  client_lines = @line_numbers(:client)
-  server_lines = @line_numbers(:server)
-  last_marked = @lines.find_last_where(line => line is :marked(_, _, _))
-    else panic("a session starts with a marked line")
-
-  found.map(problem => {
-    numbers = if problem.side == :client { client_lines[..] } else { server_lines[..] }
-
-    // A message that was never begun starts just past the client's last line.
-    line = numbers.get(problem.line - 1) else (@first_line + last_marked)
-    Warning { kind: problem.kind, line }
-  })
-}
-
-fn Part.line_numbers(self, side: Side) -> List<Size> {
-  var numbers = List<Size>()
-  for at, line in @lines {
-    if line is :marked(sender, _, _) and sender == side { numbers.push(@first_line + at) }
-  }
-
-  numbers
 }

@@ -1,5 +1,6 @@
 import ./helpers { wire }
 import ./transcript_helpers { remarks, warnings_in }
+import ./problems
 
 // Returns the first line of each session.
 fn starts(transcript: Str) -> List<Int> {

@@ -1,7 +1,8 @@
 // Reads a transcript as main does, and describes what was found.
 import ./helpers { unwire }
 import ./marks
-import ./transcript { Summary }
+import ./summary { Summary, summarize }
+import ./transcript
 
 pub const remarks: List<Text> = ["", "=== response in 0.1s", "*** slow"]
 
@@ -10,7 +11,7 @@ pub fn with_summary<T: Owned>(text: [u8], look: fn(Summary) -> T) -> T {
   lines = marks.parse(text)
   parts = transcript.split(lines)
   readings = parts.map(part => part.read())
-  look(transcript.summarize(readings))
+  look(summarize(readings))
 }
 
 fn describe_warnings(summary: Summary) -> List<Text> {

@@ -1,11 +1,16 @@
-// Collects the reasons not to trust that two files tell the whole story.
+// Collects every warning about a session, in the order that they're printed. `about_files` has
+// those for two files, and `about_transcript` adds the ones that only a transcript can have.
 import ./commands
-import ./outcomes { has_class, has_failed }
-import ./problems { LineCounter, Problem, is_at }
+import ./problems { LineCounter, Problem, Side, is_at }
 import ./session { Exchange, Session }
 import ./transactions { Transaction }
+import ./transcript { Part, Reading }
+import ./warnings_spec {
+  ends_within_line_end, has_bare_pair, is_bare_pair, is_taken_after_failure, may_keep_dot,
+}
 
-pub fn about(client: [u8], found: Session, all: [Transaction]) -> List<Problem> {
+// These are the reader's own, and then what only shows once the whole session has been read.
+pub fn about_files(client: [u8], found: Session, all: [Transaction]) -> List<Problem> {
   // A last chunk that's accepted after a failed one always gets a warning, at its BDAT's line.
   claim every transaction in all {
     every at in transaction.start..transaction.end {
@@ -37,8 +42,57 @@ pub fn about(client: [u8], found: Session, all: [Transaction]) -> List<Problem> 
   problems
 }
 
+// The line is the transcript's, counting from 1.
+pub data Warning { kind: problems.Kind, line: Size }
+
+// `all` has the transactions of this one session of a transcript.
+pub fn about_transcript(reading: Reading, all: [Transaction]) -> List<Warning> {
+  part = reading.part
+  var warnings: List<Warning> = match reading.session {
+    some(found) => locate(
+      part,
+      about_files(part.client, found, all)
+        + about_split_line_ends(part.client, found.exchanges)
+        + about_stand_ins(part.client, found.exchanges, part.likely_stand_ins),
+    )
+    none => [Warning { kind: :not_smtp, line: part.first_line }]
+  }
+
+  if part.is_broken {
+    warnings.push(Warning { kind: :no_mark, line: part.first_line + part.lines.size })
+  }
+
+  warnings
+}
+
+// Turns the lines of each side's file into the transcript's.
+fn locate(part: Part, found: [Problem]) -> List<Warning> {
+  if found.is_empty() { return [] }
+  client_lines = line_numbers(part, :client)
+  server_lines = line_numbers(part, :server)
+  last_marked = part.lines.find_last_where(line => line is :marked(_, _, _))
+    else panic("a session starts with a marked line")
+
+  found.map(problem => {
+    numbers = if problem.side == :client { client_lines[..] } else { server_lines[..] }
+
+    // A message that was never begun starts just past the client's last line.
+    line = numbers.get(problem.line - 1) else (part.first_line + last_marked)
+    Warning { kind: problem.kind, line }
+  })
+}
+
+fn line_numbers(part: Part, side: Side) -> List<Size> {
+  var numbers = List<Size>()
+  for at, line in part.lines {
+    if line is :marked(sender, _, _) and sender == side { numbers.push(part.first_line + at) }
+  }
+
+  numbers
+}
+
 // A transcript gives every line a whole CR LF, so it can't show a chunk that ends between the two.
-pub fn about_split_line_ends(client: [u8], exchanges: [Exchange]) -> List<Problem> {
+fn about_split_line_ends(client: [u8], exchanges: [Exchange]) -> List<Problem> {
   claim every exchange in exchanges {
     if ends_within_line_end(exchange, client) {
       any problem in result { is_at(problem, :split_line_end, client, exchange.start) }
@@ -74,7 +128,7 @@ fn splitting_chunks(client: [u8], exchanges: [Exchange]) -> List<Size> {
 }
 
 // Warns of each likely stand-in that was read as text. `starts` has their offsets, in order.
-pub fn about_stand_ins(client: [u8], exchanges: [Exchange], starts: [Size]) -> List<Problem> {
+fn about_stand_ins(client: [u8], exchanges: [Exchange], starts: [Size]) -> List<Problem> {
   as_text = starts.filter(start => {
     holder = exchanges.get(exchanges.partition_point(exchange => exchange.end <= start))
     holder?.sent is some(:dotted_message(some(_), _))
@@ -193,37 +247,4 @@ fn first_bare_pair(wire: [u8]) -> Size? {
     if wire.get(at - 1) != '\r' { return at + 1 }
     rest = at + 1
   }
-}
-
-// Whether the exchange `at` is a last chunk that got a 2xx, after a chunk since `start` had failed.
-pub spec fn is_taken_after_failure(exchanges: [Exchange], start: Int, at: Int) -> Bool {
-  0 <= start <= at < exchanges.size
-    and exchanges[at].sent is :chunk(_, true)
-    and has_class(exchanges[at].reply, 2)
-    and any earlier in exchanges[start..at] {
-      earlier.sent is :chunk(_, _) and has_failed(earlier.reply)
-    }
-}
-
-pub spec fn ends_within_line_end(exchange: Exchange, client: [u8]) -> Bool {
-  exchange.sent is :chunk(bytes, _) and bytes.last() == '\r' and client.get(exchange.end) == '\n'
-}
-
-// Whether there's an LF here with no CR before it, and two dots after it.
-pub spec fn is_bare_pair(wire: [u8], at: Int) -> Bool {
-  0 <= at < wire.size - 2
-    and (at == 0 or wire[at - 1] != '\r')
-    and wire[at] == '\n'
-    and wire[at + 1] == '.'
-    and wire[at + 2] == '.'
-}
-
-pub spec fn has_bare_pair(wire: [u8]) -> Bool {
-  any at in 0..wire.size { is_bare_pair(wire, at) }
-}
-
-pub spec fn may_keep_dot(exchange: Exchange, client: [u8]) -> Bool {
-  exchange.sent is :dotted_message(some(_), _)
-    and exchange.start <= exchange.end <= client.size
-    and has_bare_pair(client[exchange.start..exchange.end])
 }

@@ -5,7 +5,7 @@ fn warnings(client: Str, server: Str) -> List<Text> {
   sent = wire(client)
   answered = wire(server)
   found = session.read_session(sent, answered)
-  about(sent, found, transactions.group(found.exchanges))
+  about_files(sent, found, transactions.group(found.exchanges))
     .map(it => "{it.kind} at {it.side} {it.line}")
 }
 
@@ -135,5 +135,5 @@ test "a bare LF is harmless before one dot or a message, in a chunk, or in a fil
   expect warnings("BDAT 6 LAST|a\n..", "250") == []
   client = "DATA\na\n..\n.\n"
   found = session.read_session(client, "354\n250\n")
-  expect about(client, found, transactions.group(found.exchanges)) == []
+  expect about_files(client, found, transactions.group(found.exchanges)) == []
 }

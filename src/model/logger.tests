@@ -1,6 +1,7 @@
 // Writes the player's sessions as a transcript, and notes what each would give as two files.
-import ../transcript { Summary, Warning }
+import ../summary { Summary }
 import ../transcript_helpers { remarks, with_summary }
+import ../warnings { Warning }
 import ./findings { Mail, mail_in }
 import ./player { Logging, Opening, Plan, Play, Refusal, Script, play }
 
