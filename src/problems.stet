@@ -70,14 +70,27 @@ pub table Kind.message_in_transcript(self) -> Str {
   else              => @message()
 }
 
-// Whether the files contradict what was made of them, and don't merely end too soon.
+// Whether the files contradict what was made of them. One thing hangs on this: if commands seemed
+// to follow a refused DATA, and no 354 has come since, a contradiction has the reader take them
+// back, since they may be a message's text. Their recipients and messages are then left out.
 pub table Kind.is_contradiction(self) -> Bool {
-  :cut_command or :cut_message or :encrypted or :unclear_data or :maybe_delivered => false
-  :cut_reply or :cut_transaction or :unclear_retry or :carried_over               => false
-  :no_reply or :unreadable_reply or :spare_reply or :odd_goodbye or :no_mark      => false
-  :bare_lf_dots or :split_line_end or :maybe_stand_in                             => false
-  :not_a_command or :bad_chunk or :wrong_count or :stray_goodbye                  => true
-  :text_as_commands or :after_quit or :out_of_step or :not_smtp                   => true
+  // The client sent something else where a command or the end should be.
+  :not_a_command or :bad_chunk or :wrong_count or :after_quit => true
+
+  // The replies show that the server read the client differently.
+  :out_of_step or :stray_goodbye or :text_as_commands         => true
+
+  // A file ends, or can't be read any further.
+  :cut_command or :cut_message or :encrypted                  => false
+  :no_reply or :unreadable_reply                              => false
+
+  // These are only doubts. An odd goodbye may just be the server's way.
+  :unclear_data or :unclear_retry or :odd_goodbye             => false
+
+  // These are found after the reader has decided, so nothing hangs on them.
+  :spare_reply or :cut_reply or :cut_transaction              => false
+  :carried_over or :maybe_delivered or :bare_lf_dots          => false
+  :not_smtp or :no_mark or :split_line_end or :maybe_stand_in => false
 }
 
 pub type Side = client | server

@@ -258,6 +258,16 @@ test "commands that were read on the word of a misplaced refusal are taken back"
     == "a 250, start_data 550, wrong_count at client 3, unclear_data at client 2"
 }
 
+test "commands after a refused DATA are taken back if a line follows QUIT" {
+  expect pairs("DATA|RSET|BDAT 0 LAST|QUIT|QUIT", "451|250|250|221")
+    == "start_data 451, after_quit at client 5, unclear_data at client 1"
+}
+
+test "commands after a refused DATA stay if a reply is merely missing or left over" {
+  expect pairs("DATA|RSET", "451") == "start_data 451, reset ?, no_reply at client 2"
+  expect pairs("DATA|RSET", "451|250|250") == "start_data 451, reset 250, spare_reply at server 3"
+}
+
 test "a second DATA that may be the message's first line is reported" {
   expect pairs("RCPT TO:<a>|DATA|DATA|hi|.", "220|250|550|354|250")
     == "a ?, start_data ?, start_data 354, [hi|] 250, unclear_retry at client 3"

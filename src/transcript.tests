@@ -1,6 +1,6 @@
 import ./helpers { wire }
-import ./transcript_helpers { remarks, warnings_in }
 import ./problems
+import ./transcript_helpers { remarks, warnings_in }
 
 // Returns the first line of each session.
 fn starts(transcript: Str) -> List<Int> {
