@@ -126,7 +126,8 @@ fn unpack_files(sides: Sides, folder: Path) -> u8 {
   }
 
   all = transactions.group(found.exchanges)
-  save_and_print(folder, all, add => write_session(found.offers(), all, 0, add))
+  offers = extensions.offers_in(found.exchanges)
+  save_and_print(folder, all, add => write_session(offers, all, 0, add))
 
   problems = warnings.about_files(client, found, all)
   for problem in problems {

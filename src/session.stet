@@ -5,7 +5,7 @@
 // whether a message or another command comes next.
 import ./commands { Chunk, Command }
 import ./dots
-import ./extensions { Offer }
+import ./extensions
 import ./problems { LineCounter, Problem }
 import ./replies { Reply }
 import ./session_spec {
@@ -23,24 +23,6 @@ pub type Sent =
 pub data Exchange { sent: Sent, reply: Reply?, start: Size, end: Size }
 
 pub data Session { exchanges: List<Exchange> = [], problems: List<Problem> = [] }
-
-// Returns one offer for each time that the extensions changed.
-pub fn Session.offers(self) -> List<Offer> {
-  var offers = @exchanges.filter_map(exchange => {
-    :command(:hello(is_extended)) = exchange.sent else return none
-    offer_in(exchange.reply, is_extended)
-  })
-
-  offers.dedup()
-  offers
-}
-
-// A successful HELO withdraws the extensions, and a refused greeting changes nothing.
-fn offer_in(answer: Reply?, is_extended: Bool) -> Offer? {
-  reply = try answer
-  if not reply.is_success() { return none }
-  if is_extended { extensions.offered_in(reply) } else { Offer {} }
-}
 
 // The first file doesn't start as a client does, or the second doesn't start as a server does.
 pub data NotSmtp { side: problems.Side }
@@ -231,7 +213,9 @@ fn Reader.read_hello(edit self, is_extended: Bool) {
   claim @is_between_commands()
 
   reply = @exchange(:command(:hello(is_extended)))
-  if offer_in(reply, is_extended) is some(offer) { @offers_chunking = offer.has("CHUNKING") }
+  if extensions.offer_in(reply, is_extended) is some(offer) {
+    @offers_chunking = offer.has("CHUNKING")
+  }
 }
 
 fn Reader.read_data(edit self) {

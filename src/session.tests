@@ -111,18 +111,6 @@ test "files that aren't the two sides of a session are refused" {
   expect pairs_in("\r\n", wire("554")) fails NotSmtp { side: :client }
 }
 
-fn offers(client: Str, server: Str) -> List<Text> {
-  read_session(wire(client), wire(server)).offers().map(offer => offer.entries.join(","))
-}
-
-test "extensions are learned from each EHLO that succeeds" {
-  expect offers("EHLO pc", "220|250-CHUNKING|250-size 10|250-Auth plain|250 ")
-    == ["SIZE 10,AUTH plain"]
-  expect offers("EHLO pc|HELO pc", "220|502-no|502 SIZE|250-mx|250 SIZE") == [""]
-  expect offers("EHLO pc|EHLO pc|EHLO pc", "220|250-mx|250 DSN|250-mx|250 DSN|250 mx")
-    == ["DSN", ""]
-}
-
 test "a chunk is its counted bytes, with any dots and commands in it" {
   expect pairs("BDAT 15|..a|.|QUIT|bBDAT 0 LAST|QUIT", "220|250|250|221")
     == "(..a|.|QUIT|b) 250, () 250, quit 221"
@@ -293,10 +281,6 @@ test "damage that leaves an ordinary session can't be seen" {
 test "half a command isn't taken for a message's text" {
   expect pairs_in("BDAT 3\r\n1\r\nBDA", wire("250")) == "(1|) 250, cut_command at client 3"
   expect pairs_in("DATA\r\nRSE", wire("554")) == "start_data 554, cut_command at client 2"
-}
-
-test "no extensions are learned from a reply that was dropped" {
-  expect offers("EHLO pc|MAIL FROM:<me>|DATA|.", "220|250-sender|250 is fine|354|250") == []
 }
 
 test "a refusal of EHLO as an unknown command isn't taken for a missing greeting" {

@@ -39,7 +39,7 @@ pub fn summarize(readings: [Reading]) -> Summary {
     summary.sections.push(Section {
       first_line: reading.part.first_line,
       is_readable: reading.session is not none,
-      offers: reading.session?.offers() else [],
+      offers: reading.session.map(found => extensions.offers_in(found.exchanges)) else [],
       start,
       end: summary.transactions.size,
     })

@@ -39,7 +39,8 @@ pub data Found { mail: Mail, warnings: List<Problem> }
 pub fn unpack(client: [u8], server: [u8]) -> Found {
   parsed = session.read_session(client, server)
   all = transactions.group(parsed.exchanges)
-  Found { mail: mail_in(parsed.offers(), all), warnings: warnings.about_files(client, parsed, all) }
+  mail = mail_in(extensions.offers_in(parsed.exchanges), all)
+  Found { mail, warnings: warnings.about_files(client, parsed, all) }
 }
 
 // The lines of the warnings that mail may have been delivered.
