@@ -4,6 +4,11 @@
 // and smuggle commands in after it.
 pub type LineEnd = crlf | lf
 
+// A client's file with no CR LF at all was typed or converted on Unix.
+pub fn line_end_of(client: [u8]) -> LineEnd {
+  if client.contains("\r\n") { :crlf } else { :lf }
+}
+
 pub data Body {
   bytes: List<u8>,
   wire_size: Size,    // How much of the input it took up, including the lone dot's line.

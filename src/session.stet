@@ -86,8 +86,7 @@ pub fn read_session(
     fail NotSmtp { side: :client }
   }
 
-  // A file with no CR LF at all was typed or converted on Unix.
-  line_end: dots.LineEnd = if client.contains("\r\n") { :crlf } else { :lf }
+  line_end = dots.line_end_of(client)
   first_reply: Size = if has_greeting(client, parsed) { 1 } else { 0 }
   lines = LineCounter(client)
   var reader = Reader { client, lines, line_end, stand_ins, source, server: parsed, first_reply }

@@ -1,6 +1,7 @@
 // Collects every warning about a session, in the order that they're printed. `about_files` has
 // those for two files, and `about_transcript` adds the ones that only a transcript can have.
 import ./commands
+import ./dots
 import ./problems { LineCounter, Problem, Side, is_at }
 import ./session { Exchange, Session }
 import ./transactions { Transaction }
@@ -224,8 +225,8 @@ fn dots_after_bare_lf(client: [u8], exchanges: [Exchange]) -> List<Size> {
     if client.contains("\r\n") and may_keep_dot(exchange, client) { not result.is_empty() }
   }
 
-  // In a file with no CR LF, an LF is a line end, and the dots after it were undone.
-  if not client.contains("\r\n") { return [] }
+  // Where an LF is a line end, the dots after it were undone.
+  if dots.line_end_of(client) == :lf { return [] }
   exchanges.filter_map(exchange => {
     if exchange.sent is not :dotted_message(some(_), _) { return none }
     exchange.start + try first_bare_pair(client[exchange.start..exchange.end])
