@@ -31,15 +31,6 @@ pub data Replies {
   unreadable_line: Size?,
 }
 
-// Whether the server greeted, and then did nothing but perhaps hang up.
-pub fn Replies.is_only_greeting(self) -> Bool {
-  @unreadable_line is none and match @all {
-    [greeting] => greeting.could_be_greeting()
-    [greeting, closing] => greeting.could_be_greeting() and closing.code == 421
-    else => false
-  }
-}
-
 pub data ReplyLine { code: Code, is_last: Bool }
 
 pub fn parse_line(line: [u8]) -> ReplyLine? {

@@ -82,7 +82,7 @@ pub fn read_session(
   }
 
   // A file that starts in the middle of a message mustn't be read as commands.
-  if not commands.starts_with_command(client) and not has_ended_at_greeting(client, parsed) {
+  if not commands.starts_with_command(client) and not is_only_greeting(client, server, source) {
     fail NotSmtp { side: :client }
   }
 
@@ -150,9 +150,19 @@ pub fn has_greeting(client: [u8], server: replies.Replies) -> Bool {
   first.could_be_greeting() and (first.code == 220 or is_at_start)
 }
 
-// A client that's refused as it connects may well send nothing.
-fn has_ended_at_greeting(client: [u8], server: replies.Replies) -> Bool {
-  client.is_empty() and server.is_only_greeting() and server.all.last()?.wire.last() == '\n'
+// Whether the server greeted and then did nothing but perhaps hang up, and the client sent nothing,
+// as one that's refused when it connects may well do.
+pub fn is_only_greeting(client: [u8], server: [u8], source: Source) -> Bool {
+  if not client.is_empty() { return false }
+  parsed = replies.parse(server)
+  last = match parsed.all {
+    [greeting] if greeting.could_be_greeting() => greeting
+    [greeting, closing] if greeting.could_be_greeting() and closing.code == 421 => closing
+    else => return false
+  }
+
+  // Without its last line end a server's file is cut short, but a transcript needs none.
+  parsed.unreadable_line is none and (source == :transcript or last.wire.last() == '\n')
 }
 
 fn Reader.read_command(edit self) {

@@ -1,7 +1,6 @@
 // Splits a transcript into its sessions, and reads each as if its sides were two files.
 import ./dialogue { Dialogue }
 import ./marks { Line }
-import ./replies
 import ./session { Exchange, Session }
 import ./session_spec { is_bare_line_end }
 import ./stand_ins
@@ -209,8 +208,7 @@ pub fn Part.read(self) -> Reading {
     }
   }
 
-  // Here, unlike in two files, a mere greeting may lack its line end.
-  if @client.is_empty() and replies.parse(@server).is_only_greeting() {
+  if session.is_only_greeting(@client, @server, :transcript) {
     return Reading { part: self, session: Session {} }
   }
 
