@@ -3,6 +3,11 @@
 // A server answers in order, so it makes no difference here how the commands were batched
 // (RFC 2920). But the two sides have to be read together, because it's the reply to DATA that says
 // whether a message or another command comes next.
+//
+// This file has the Reader, and how it starts and ends. Its parts read the commands, read what
+// follows a DATA, and match the replies.
+part session_commands, session_data, session_replies
+
 import ./commands { Chunk, Command }
 import ./dots
 import ./extensions
@@ -165,282 +170,6 @@ pub fn is_only_greeting(client: [u8], server: [u8], source: Source) -> Bool {
   parsed.unreadable_line is none and (source == :transcript or last.wire.last() == '\n')
 }
 
-fn Reader.read_command(edit self) {
-  proved require @is_between_commands() and @at < @client.size
-  claim @is_between_commands() and @at > old @at
-
-  line = @take_line()
-  command = commands.parse(line)
-
-  // Half an address would name the wrong person.
-  if line.last() != '\n' and command != :quit { return @stop(:cut_command) }
-
-  if command is :mail(_) | :recipient(_) { @is_signing_in = false }
-  match command {
-    :hello(is_extended) => @read_hello(is_extended)
-    :start_data => @read_data()
-    :start_chunk(some(chunk)) => @read_chunk(chunk)
-    :start_chunk(none) => @stop(:bad_chunk)
-    :sign_in => @read_sign_in()
-    :start_tls => @read_start_tls()
-    :quit => @read_quit()
-    :unrecognized if @is_added_by_log(line) => {}
-    :unrecognized => if line.trim().is_empty() { @read_blank_line() } else { @read_unrecognized() }
-    :mail(_) | :recipient(_) | :reset | :other => _ = @exchange(:command(command))
-  }
-}
-
-// Returns the next line, with its LF if it has one.
-fn Reader.take_line(edit self) -> [u8] {
-  claim @started_at == old @at and result == (old @client)[@started_at..@at]
-  claim if old @at < @client.size { is_line(@client, @started_at, @at) }
-
-  @started_at = @at
-  @take_bytes(@client[@at..].find_or_end('\n') + 1)
-}
-
-// Whether the line that was just taken is only what a chunk left over of a transcript's line end.
-fn Reader.is_added_by_log(self, line: [u8]) -> Bool {
-  is_mid_line = @started_at > 0 and @client[@started_at - 1] != '\n'
-  @source == :transcript and is_mid_line and (line == "\r\n".bytes or line == "\n".bytes)
-}
-
-// Some servers ignore a blank line, and others answer it with a syntax error.
-fn Reader.read_blank_line(edit self) {
-  proved require @has_read(:command(:unrecognized)) and is_blank(@client, @started_at, @at)
-  claim @is_between_commands()
-
-  // Any other reply is left for the next command, since a 503 or a 550 may well be a recipient's.
-  claim (@session.exchanges.size > (old @session).exchanges.size)
-    == ((old self).peek_reply() is some(reply) and reply.code is 500 | 501 | 502)
-
-  if @peek_reply()?.code is some(500..=502) { _ = @exchange(:command(:unrecognized)) }
-}
-
-fn Reader.read_hello(edit self, is_extended: Bool) {
-  proved require @has_read(:command(:hello(is_extended)))
-  claim @is_between_commands()
-
-  reply = @exchange(:command(:hello(is_extended)))
-  if extensions.offer_in(reply, is_extended) is some(offer) {
-    @offers_chunking = offer.has("CHUNKING")
-  }
-}
-
-fn Reader.read_data(edit self) {
-  proved require @has_read(:command(:start_data))
-  claim @is_between_commands()
-
-  @check_second_try()
-  reply = @exchange(:command(:start_data))
-
-  // "DATA" is valid base64, so this line may be a user's name, and the next one their password.
-  if @is_signing_in and reply?.code != 354 and looks_like_message(@client[@at..]) {
-    return @stop(:unclear_data)
-  }
-
-  match reply {
-    some(refusal) if refusal.is_failure() => {
-      if looks_like_message(@client[@at..]) { return @read_unwanted_message(refusal) }
-      if @unsure_refusal is none {
-        @unsure_refusal = Place { exchange_count: @session.exchanges.size, started_at: @started_at }
-      }
-    }
-
-    // Either guess could end up reading a message as commands: this one, or a later chunk that has
-    // a lone dot in it.
-    none if not looks_like_message(@client[@at..]) => @stop(:unclear_data)
-    else => _ = @exchange(@read_dotted_message())
-  }
-}
-
-// A DATA that gets a 354 straight after a refused one looks just like a message whose first line is
-// "DATA", after one reply too many. The two readings only agree again from that 354 on.
-fn Reader.check_second_try(edit self) {
-  is_second = @session.exchanges.last()?.sent is some(:command(:start_data))
-  if is_second and @peek_reply()?.code == 354 {
-    @report_client(:unclear_retry)
-    @drop_unsure_replies()
-  }
-}
-
-// Whether what follows a DATA has to be a message. A client that heeded a refusal would go on with
-// commands, and send no lone dot before its next DATA or BDAT.
-fn looks_like_message(rest: [u8]) -> Bool {
-  if starts_with_text(skip_inconclusive(rest)) { return true }
-  for line in rest.split('\n') {
-    if line.trim() == ".".bytes { return true }
-    if commands.parse(line) is :start_data | :start_chunk(some(_)) { break }
-  }
-
-  false
-}
-
-fn skip_inconclusive(wire: [u8]) -> [u8] {
-  var rest = wire
-  loop {
-    (line, some(after)) = rest.trim_start().cut('\n') else return rest
-    if not commands.is_inconclusive(line) { return rest }
-    rest = after
-  }
-}
-
-// Whether the next line is whole, and isn't a command. A line that's cut short could be anything.
-fn starts_with_text(rest: [u8]) -> Bool {
-  rest.trim_start().has('\n') and not commands.starts_with_command(rest)
-}
-
-// The client didn't wait to hear that DATA was refused.
-fn Reader.read_unwanted_message(edit self, refusal: Reply) {
-  from refusal
-
-  proved require refusal.is_failure()
-  proved require @is_after_data()
-  proved require reply_in_turn(@server, @first_reply + @session.exchanges.size - 1) == refusal
-  claim @is_between_commands()
-
-  sent = @read_dotted_message()
-
-  // If a 354 is still to come, it may be the real reply to this DATA.
-  if @server.all[@next_reply()..].any(reply => reply.code == 354) {
-    @lose_step(refusal.line)
-    @record(sent, none)
-  } else {
-    @stop_matching(:text_as_commands)
-    @record(sent, refusal)
-  }
-}
-
-fn Reader.read_dotted_message(edit self) -> Sent {
-  proved require @is_after_data()
-  claim @has_read(result) and result is :dotted_message(_, _)
-
-  if @at < @client.size and @stand_ins.has(@at) {
-    _ = @take_line()
-    return :dotted_message(none, true)
-  }
-
-  @started_at = @at
-  dots.Body { bytes, wire_size, is_finished } = dots.read_body(@client[@at..], @line_end)
-  @at += wire_size
-  if not is_finished { @report_client(:cut_message) }
-  :dotted_message(bytes, is_finished)
-}
-
-// A chunk follows its BDAT whatever the reply is, and the two have one reply (RFC 3030).
-fn Reader.read_chunk(edit self, chunk: Chunk) {
-  proved require follows(@session.exchanges, false, @client, @started_at)
-  proved require is_command_line(@client, @started_at, @at, :start_chunk(chunk))
-  claim @is_between_commands()
-
-  bytes = @take_bytes(chunk.size)
-  is_whole = bytes.size == chunk.size
-  if not is_whole { @report_client(:cut_message) }
-  reply = @exchange(:chunk(bytes, chunk.is_last and is_whole))
-
-  if reply is some(refusal) and refusal.is_failure() and chunk.size > 0 {
-    @check_chunk_was_skipped(refusal)
-  }
-
-  // If the count was too small, or the file's line ends were converted, this is still the message.
-  if starts_with_text(@client[@at..]) { @stop(:wrong_count) }
-}
-
-fn Reader.take_bytes(edit self, count: Int) -> [u8] {
-  require count >= 0
-
-  // A chunk is exactly the counted bytes, or all that's left, and the reading goes on after them.
-  claim @at == min(old @at + count, @client.size) and result == (old @client)[old @at..@at]
-
-  bytes = @client[@at..].first_items(count)
-  @at += bytes.size
-  bytes
-}
-
-// A server that doesn't know BDAT doesn't skip the chunk, and answers its lines in its own way.
-fn Reader.check_chunk_was_skipped(edit self, refusal: Reply) {
-  if @offers_chunking == true or refusal.code == 421 { return }
-  if refusal.code is 500 | 502 {
-    @stop_matching(:text_as_commands)
-  } else if @offers_chunking == false {
-    // Such a server would have said "unknown command", so this reply or EHLO's may be misplaced.
-    @lose_step(refusal.line)
-  }
-}
-
-// The line after each challenge is a credential, and isn't kept. "MAIL FROM:" isn't base64, though,
-// so a challenge that's there twice doesn't hide the start of a transaction.
-fn Reader.read_sign_in(edit self) {
-  proved require @has_read(:command(:sign_in))
-  claim @is_between_commands()
-
-  @is_signing_in = true
-  var reply = @exchange(:command(:sign_in))
-  while @at < @client.size {
-    next = @client[@at..].cut('\n').0
-    is_command = commands.is_command(next)
-    is_challenged = match reply {
-      some(answer) => answer.code == 334 and not (is_command and commands.parse(next) is :mail(_))
-      none => not is_command
-    }
-
-    if not is_challenged { return }
-    _ = @take_line()
-    reply = @exchange(:command(:sign_in))
-  }
-}
-
-// Commands can still follow, if the session was saved after it was decrypted.
-fn Reader.read_start_tls(edit self) {
-  proved require @has_read(:command(:start_tls))
-  claim @is_between_commands()
-
-  if @exchange(:command(:start_tls)) is some(reply) and reply.is_failure() { return }
-  if not commands.starts_with_command(@client[@at..]) { @stop(:encrypted) }
-}
-
-fn Reader.read_quit(edit self) {
-  proved require @has_read(:command(:quit))
-  claim @is_between_commands()
-
-  // Any reply but a 221 or a 421 brings a warning, and none since the last 354 is kept.
-  claim if (old self).peek_reply() is some(reply) and reply.code is not 221 | 421 {
-    not @session.problems.is_empty() and not @is_matching and keeps_only_sure(@session.exchanges)
-  }
-
-  // Many clients hang up without waiting for this reply.
-  goodbye = if @peek_reply() is none { none } else { @require_reply() }
-  @record(:command(:quit), goodbye)
-  if goodbye is some(reply) and @fault_in_goodbye(reply) is some(kind) {
-    @lose_step(reply.line, kind)
-  }
-
-  @started_at = @at
-  if not @client[@at..].trim_start().is_empty() { @stop(:after_quit) }
-}
-
-// Returns none if this reply, which was just matched to QUIT, can be trusted as QUIT's own.
-fn Reader.fault_in_goodbye(self, reply: Reply) -> problems.Kind? {
-  // If QUIT's own reply is still to come, there was one reply too many.
-  has_more = @peek_reply() is not none and not @has_hung_up()
-  match reply.code {
-    221 => none
-    421 => if has_more { :out_of_step } else { none }
-
-    // This may only be the server's way, which is no reason to doubt what was read as a command.
-    _ if not has_more and (reply.is_failure() or is_plain_success(reply)) => :odd_goodbye
-    else => :stray_goodbye
-  }
-}
-
-// Only a reply shows that the server took such a line for a command.
-fn Reader.read_unrecognized(edit self) {
-  proved require @has_read(:command(:unrecognized))
-  claim @is_between_commands()
-
-  if @exchange(:command(:unrecognized)) is none { @stop(:not_a_command) }
-}
-
 fn Reader.finish(edit self) {
   proved require @is_between_commands() and @at == @client.size
   claim @is_between_commands() and @at == @client.size
@@ -448,13 +177,7 @@ fn Reader.finish(edit self) {
     @first_reply + @session.exchanges.size >= @server.all.size and @server.unreadable_line is none
   }
 
-  // If that refusal belonged to another command, what was read after it may be a message's text.
-  if @unsure_refusal is some(place) and @session.problems.any(it => it.kind.is_contradiction()) {
-    @session.exchanges.truncate(place.exchange_count)
-    @started_at = place.started_at
-    @stop(:unclear_data)
-  }
-
+  @take_back_unsure_commands()
   if not @is_matching { return }
   if @has_hung_up() {
     @started_at = @at
@@ -464,112 +187,6 @@ fn Reader.finish(edit self) {
   } else if @server.unreadable_line is some(line) {
     @report_server(:unreadable_reply, line)
   }
-}
-
-// A reply that lacks its line end still has its code, but its text may be half a queue ID.
-fn Reader.check_last_reply(edit self) {
-  claim if @session.problems.is_empty() and @server.all.last() is some(last) {
-    last.wire.last() == '\n' or last.code == 221
-  }
-
-  last = @server.all.last() else return
-  if last.wire.last() != '\n' and last.code != 221 { @report_server(:cut_reply, last.line) }
-}
-
-// A server may send 421 at any time and hang up. That answers everything that's still to come.
-fn Reader.has_hung_up(self) -> Bool {
-  @first_reply + @session.exchanges.size >= @server.all.size - 1
-    and @server.all.last()?.code == 421
-    and @server.unreadable_line is none
-}
-
-// The position of the first reply that hasn't been used up.
-fn Reader.next_reply(self) -> Size {
-  if @has_hung_up() { return @server.all.size - 1 }
-  min(@first_reply + @session.exchanges.size, @server.all.size)
-}
-
-// Records what was sent with the next reply, and returns that reply.
-fn Reader.exchange(edit self, take sent: Sent) -> Reply? {
-  proved require @has_read(sent)
-
-  var reply = @require_reply()
-  if reply is some(next) and not can_answer(sent, next) {
-    @lose_step(next.line)
-    reply = none
-  }
-
-  @record(sent, reply)
-
-  // Only DATA is ever answered with 354, so the two sides were in step up to here.
-  if reply?.code == 354 {
-    @sure_count = @session.exchanges.size
-    @unsure_refusal = none
-  }
-
-  reply
-}
-
-fn Reader.record(edit self, take sent: Sent, reply: Reply?) {
-  from sent, reply
-
-  proved require reply is none
-    or is_own_reply(@session.exchanges, sent, reply, @server, @first_reply)
-  proved require reply is not none or sent is :command(:quit) or not @session.problems.is_empty()
-  proved require @has_read(sent)
-
-  @session.exchanges.push(Exchange { sent, reply, start: @started_at, end: @at })
-}
-
-fn Reader.peek_reply(self) -> Reply? {
-  if @is_matching { @server.all.get(@next_reply()) } else { none }
-}
-
-// Returns the next reply, or reports that there's none.
-fn Reader.require_reply(edit self) -> Reply? {
-  if not @is_matching { return none }
-  reply = @server.all.get(@next_reply()) else {
-    if @server.unreadable_line is some(line) { @report_server(:unreadable_reply, line) }
-    @stop_matching(:no_reply)
-    return none
-  }
-
-  reply
-}
-
-// Anything may fail, but some codes for success belong to one command. QUIT has a stricter rule of
-// its own, in `fault_in_goodbye`.
-fn can_answer(sent: Sent, reply: Reply) -> Bool {
-  if reply.is_failure() { return true }
-  match sent {
-    :command(:start_data) => reply.code == 354
-    :command(:sign_in) => reply.code is 235 | 334
-    :command(:start_tls) => reply.code == 220
-    // XCLIENT gets a new greeting.
-    :command(:other) => reply.code == 220 or is_plain_success(reply)
-    :command(:unrecognized) => false
-    else => is_plain_success(reply)
-  }
-}
-
-fn is_plain_success(reply: Reply) -> Bool {
-  reply.is_success() and reply.code is not 220 | 221 | 235
-}
-
-// A reply is missing or extra somewhere before this line of the server's file. Any match since the
-// last sure one could be off by one, and give a recipient somebody else's reply.
-fn Reader.lose_step(edit self, line: Size, kind: problems.Kind = :out_of_step) {
-  claim keeps_only_sure(@session.exchanges)
-
-  @report_server(kind, line)
-  @drop_unsure_replies()
-  @is_matching = false
-}
-
-fn Reader.drop_unsure_replies(edit self) {
-  proved require not @session.problems.is_empty()
-
-  for edit exchange in @session.exchanges[@sure_count..] { exchange.reply = none }
 }
 
 // Gives up on the rest of the server's file. The client's messages can still be extracted.
