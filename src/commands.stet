@@ -113,32 +113,22 @@ fn address_in(argument: Str, keyword: Str) -> Text {
 // Returns what stands between the first ">" and the last "<" before it. Brackets don't count in
 // quotes or in a parameter, and the first word is never a parameter.
 fn in_brackets(path: Str) -> Str? {
-  var start: Size? = none, quotes_end = 0, is_escaped = false, is_parameter = false
-  for at, byte in path.bytes {
-    if at < quotes_end { continue }
-    match byte {
-      '"' if not is_escaped => quotes_end = at + quoted_size(path.bytes[at..])
+  var start: Size? = none, is_parameter = false, at: Size = 0
+  while at < path.size {
+    decreases path.size - at
+
+    match path[at] {
       ' ' | '\t' => is_parameter = starts_with_parameter(path.bytes[at + 1..])
       '<' if not is_parameter => start = at + 1
       '>' if not is_parameter => return path[(try start)..at]
       else => {}
     }
 
-    is_escaped = byte == '\\' and not is_escaped
+    // A quote that's never closed hides no brackets.
+    at = next_outside_quotes(path, at) else (at + 1)
   }
 
   none
-}
-
-// Counts the bytes from an opening quote to its closing one. A quote that has none hides nothing.
-fn quoted_size(text: [u8]) -> Size {
-  var is_escaped = false
-  for at in 1..text.size {
-    if text[at] == '"' and not is_escaped { return at + 1 }
-    is_escaped = text[at] == '\\' and not is_escaped
-  }
-
-  1
 }
 
 const keyword_bytes = ascii_set_where(byte => byte.is_letter() or byte.is_digit() or byte == '-')
@@ -150,12 +140,32 @@ fn starts_with_parameter(text: [u8]) -> Bool {
 
 // Returns what comes before the first `end` that isn't inside a quoted name.
 fn up_to(text: Str, end: Ascii) -> Text {
-  var is_quoted = false, is_escaped = false
-  for at, byte in text.bytes {
-    if byte == end and not is_quoted { return text[..at] }
-    if byte == '"' and not is_escaped { is_quoted = not is_quoted }
-    is_escaped = byte == '\\' and not is_escaped
+  var at: Size = 0
+  while at < text.size and text[at] != end {
+    decreases text.size - at
+
+    at = next_outside_quotes(text, at) else text.size
   }
 
-  text
+  text[..at]
+}
+
+// Steps over the byte at `at`, or over the whole quoted name that it opens. Returns none if that
+// name is never closed.
+fn next_outside_quotes(text: [u8], at: Size) -> Size? {
+  var next = next_unescaped(text, at)
+  if text[at] != '"' { return next }
+  while next < text.size {
+    decreases text.size - next
+
+    if text[next] == '"' { return next + 1 }
+    next = next_unescaped(text, next)
+  }
+
+  none
+}
+
+// A backslash escapes a quote or another backslash, in a quoted name or outside one.
+fn next_unescaped(text: [u8], at: Size) -> Size {
+  if text[at] == '\\' and text.get(at + 1) is some('"' | '\\') { at + 2 } else { at + 1 }
 }

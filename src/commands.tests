@@ -118,6 +118,11 @@ test "a quote that's escaped or never closed hides no brackets" {
   expect_address(each(`Ann 5" <ann@x>`, `"Ann\" <ann@x>`, `Ann \"<ann@x> X="`), "ann@x")
 }
 
+test "with no brackets, a quote that's never closed takes the rest of the line" {
+  expect_address(`"a b@x SIZE=9`, `"a b@x SIZE=9`)
+  expect_address(`a\"b@x SIZE=9`, `a\"b@x`)
+}
+
 test "with no pair of brackets, the address is the first word, or follows an opening bracket" {
   expect_address(each("ann@x Lee", "ann@x <3", "ann@x > <bo@x>", "<ann@x"), "ann@x")
   expect_address("<ann@x SIZE=9>", "ann@x SIZE=9")
