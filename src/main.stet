@@ -51,10 +51,10 @@ fn Sides.name_of(self, side: Side) -> Str {
 }
 
 // The ways that a run can fail. Each one holds the message for the user.
-type Failure = bad_input(Text) | write_failed(Text)
+type RunError = bad_input(Text) | write_failed(Text)
 
 fn read_input(file: cli.File) -> List<u8> {
-  io.reader(file.path()).read_all() catch e { fail Failure.bad_input(e.unquoted()) }
+  io.reader(file.path()).read_all() catch e { fail RunError.bad_input(e.unquoted()) }
 }
 
 // Mail is private, so only its owner may read a saved message.
@@ -112,9 +112,9 @@ fn save_and_print(
   all: [Transaction],
   write_tables: fn(fn([u8]) fails io.Error) fails io.Error,
 ) {
-  save_messages(folder, all) catch e { fail Failure.write_failed(e.unquoted()) }
+  save_messages(folder, all) catch e { fail RunError.write_failed(e.unquoted()) }
   io.with_stdout(write_tables) catch e {
-    fail Failure.write_failed("the table is incomplete: {e.text()}")
+    fail RunError.write_failed("the table is incomplete: {e.text()}")
   }
 }
 
@@ -122,7 +122,9 @@ fn unpack_files(sides: Sides, folder: Path) -> u8 {
   client = read_input(sides.client)
   server = read_input(sides.server)
   found = session.read_session(client, server) catch session.NotSmtp { side } {
-    fail Failure.bad_input("{sides.name_of(side)}: this isn't the {side}'s side of an SMTP session")
+    fail RunError.bad_input(
+      "{sides.name_of(side)}: this isn't the {side}'s side of an SMTP session"
+    )
   }
 
   all = transactions.group(found.exchanges)
@@ -142,7 +144,7 @@ fn unpack_transcript(file: cli.File, folder: Path) -> u8 {
   lines = marks.parse(text)
   parts = transcript.split(lines)
   if parts.is_empty() {
-    fail Failure.bad_input("{file.text()}: there are no marked lines")
+    fail RunError.bad_input("{file.text()}: there are no marked lines")
   }
 
   readings = parts.map(part => part.read())
@@ -159,11 +161,11 @@ fn unpack_transcript(file: cli.File, folder: Path) -> u8 {
 fn run(options: Options) -> u8 {
   if options.transcript is some((file, folder)) {
     if options.client is none { return unpack_transcript(file, folder.path()) }
-    fail Failure.bad_input("too many arguments for --transcript FILE FOLDER (see --help)")
+    fail RunError.bad_input("too many arguments for --transcript FILE FOLDER (see --help)")
   }
 
   (some(client), some(server), some(folder)) = (options.client, options.server, options.folder)
-    else fail Failure.bad_input(
+    else fail RunError.bad_input(
       "too few arguments for CLIENT SERVER FOLDER: expected 3 (see --help)"
     )
 

@@ -5,7 +5,7 @@ import ./transcript_spec { sent_by }
 pub type Line =
   | marked(side: Side, text: [u8], is_ended: Bool)  // The text has no mark and no line end.
   | connection                                      // The next marked line begins a session.
-  | remark                                          // An empty line, or a note by the client.
+  | note                                            // It's empty, or starts with === or ***.
   | stray                                           // It may be the rest of a wrapped line.
 
 table Mark          | text: Str | side: Side {
@@ -51,11 +51,7 @@ fn parse_line(line: [u8], is_ended: Bool) -> Line {
     return :connection
   }
 
-  if line.is_empty() or line.starts_with("===") or line.starts_with("***") {
-    :remark
-  } else {
-    :stray
-  }
+  if line.is_empty() or line.starts_with("===") or line.starts_with("***") { :note } else { :stray }
 }
 
 fn without_indent(text: [u8]) -> [u8] { text[text.skip(0, " ")..] }

@@ -29,7 +29,7 @@ test "a mark has only spaces before it, and a space or the line's end after it" 
 
 test "unmarked lines are told apart by how they start" {
   expect parse(each("Connected to mx\n", "=== Connected to mx.\r\n")) is [:connection]
-  expect parse(each("\n", "\r\n", "===\n", "=== Connection closed\n", "*** a\n")) is [:remark]
+  expect parse(each("\n", "\r\n", "===\n", "=== Connection closed\n", "*** a\n")) is [:note]
   expect parse(each(" \n", " === a\n", "== a\n", "Connected today\n", "* Connected to mx\n"))
     is [:stray]
 }
@@ -52,6 +52,6 @@ test "a byte order mark at the very start changes no line" (samples: List<Sample
 
 test "a byte order mark anywhere but at the very start is kept" (sample: Sample) {
   expect parse("{bom}{bom}{sample.text}") is [:stray]
-  expect parse("\n{bom}{sample.text}") is [:remark, :stray]
+  expect parse("\n{bom}{sample.text}") is [:note, :stray]
   expect sides("C: {bom}{sample.text}").0 == bom + sample.text
 }

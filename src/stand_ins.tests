@@ -1,5 +1,5 @@
 import ./helpers { wire }
-import ./transcript_helpers { messages_in, remarks }
+import ./transcript_helpers { messages_in, notes }
 
 // The lines start at the transcript's third.
 fn after_354(lines: Str) -> Text { messages_in(wire("C: DATA|S: 354|{lines}")) }
@@ -38,11 +38,11 @@ test "a stand-in with no reply has a warning at its line" {
   expect messages_in("C: DATA\nS: 354\nC: #") == "left out ?, no_reply at 3"
 }
 
-test "a remark is skipped after a stand-in, and other unmarked lines end the reading" {
-  remark = each(remarks)
-  expect after_354("C: #|{remark}|S: 250-a|{remark}|S: 250 b") == "left out 250"
+test "a note is skipped after a stand-in, and other unmarked lines end the reading" {
+  note = each(notes)
+  expect after_354("C: #|{note}|S: 250-a|{note}|S: 250 b") == "left out 250"
   expect after_354("C: #|wrapped|S: 250") == "left out ?, no_reply at 3, no_mark at 4"
-  expect after_354("{remark}|C: #|S: 250") == after_354("{remark}|C: hi|C: .|S: 250")
+  expect after_354("{note}|C: #|S: 250") == after_354("{note}|C: hi|C: .|S: 250")
 }
 
 test "commands follow a stand-in, even ahead of its reply" {

@@ -67,7 +67,7 @@ pub fn split(lines: [Line]) -> List<Part> {
 
   // Nothing is read across a new connection, or a line that may have been wrapped.
   claim every part in result {
-    every line in part.lines { line is :marked(_, _, _) | :remark }
+    every line in part.lines { line is :marked(_, _, _) | :note }
   }
 
   // No line is skipped in the middle of a message or a chunk.
@@ -87,7 +87,7 @@ pub fn split(lines: [Line]) -> List<Part> {
 fn unbroken_part(lines: [Line], first_line: Size) -> Part {
   claim result.first_line == first_line and result.lines.is_prefix_of(lines)
   claim result.is_broken == (result.lines.size < lines.size) and has_own_sides(result)
-  claim every line in result.lines { line is :marked(_, _, _) | :remark }
+  claim every line in result.lines { line is :marked(_, _, _) | :note }
   claim if result.read().session is some(found) { has_no_hole(result.lines, found.exchanges) }
 
   claim are_counts(result.stand_ins, lines)
@@ -128,7 +128,7 @@ data Outline {
 fn follow(lines: [Line]) -> Outline {
   claim if result.first_break is some(at) { at < lines.size and lines[at] is not :marked(_, _, _) }
   claim every line in lines[..result.first_break else lines.size] {
-    line is :marked(_, _, _) | :remark
+    line is :marked(_, _, _) | :note
   }
 
   claim are_counts(result.stand_ins, lines)
@@ -137,7 +137,7 @@ fn follow(lines: [Line]) -> Outline {
   for at, line in lines {
     invariant offset == sent_by(:client, lines[..at]).size
 
-    if line is :remark and not dialogue.is_in_message() { continue }
+    if line is :note and not dialogue.is_in_message() { continue }
     if line is not :marked(_, _, _) {
       outline.first_break = at
       return outline

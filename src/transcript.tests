@@ -1,6 +1,6 @@
 import ./helpers { wire }
 import ./problems
-import ./transcript_helpers { remarks, warnings_in }
+import ./transcript_helpers { notes, warnings_in }
 
 // Returns the first line of each session.
 fn starts(transcript: Str) -> List<Int> {
@@ -104,7 +104,7 @@ fn break_in(transcript: Str) -> Int? {
   if part.is_broken { part.first_line + part.lines.size } else { none }
 }
 
-test "a remark is skipped outside of a message" {
+test "a note is skipped outside of a message" {
   lines = each(
     "C: DATA|?|S: 354|C: hi|C: .|?|S: 250-a|?|S: 250 b",
     "C: DATA|?|C: hi|C: .|?|S: 354|?|S: 250",
@@ -112,10 +112,10 @@ test "a remark is skipped outside of a message" {
     "C: BDAT 4|C: hi|?|C: BDAT 0|?|C: BDAT 2|C: hiBDAT 0 LAST|?|S: 250",
     "C: DATA|S: 354|C: hi|?",
   )
-  expect break_in(lines.replace("?", each(remarks))) is none
+  expect break_in(lines.replace("?", each(notes))) is none
 }
 
-test "a remark ends the reading after a 354 or a BDAT, until the message or the chunk ends" {
+test "a note ends the reading after a 354 or a BDAT, until the message or the chunk ends" {
   lines = each(
     "C: NOOP|C: DATA|S: 354|?|C: hi|?|C: .",
     "C: DATA|S: 354|C: ..|?|C: .",
@@ -124,10 +124,10 @@ test "a remark ends the reading after a 354 or a BDAT, until the message or the 
     "C: NOOP|C: BDAT 5|C: hi|?|S: 421",
     "C: DATA|S: 554|C: BDAT 9|?|C: hi|C: more|C: text",
   )
-  expect break_in(lines.replace("?", each(remarks))) == 4
+  expect break_in(lines.replace("?", each(notes))) == 4
 }
 
-test "a remark ends the reading in the middle of a message that has had no 354" {
+test "a note ends the reading in the middle of a message that has had no 354" {
   lines = each(
     "C: NOOP|C: DATA|C: hi|?|C: .|S: 250|S: 354|S: 250",
     "C: DATA|S: 554|C: hi|?|C: more|?|C: .",
@@ -135,7 +135,7 @@ test "a remark ends the reading in the middle of a message that has had no 354" 
     "C: DATA|C: RSET|C: BDAT 4|?|C: hi|S: 554|S: 250|S: 250",
     "C: NOOP|C: DATA|C: hi|?|C: more|wrapped|C: .",
   )
-  expect break_in(lines.replace("?", each(remarks))) == 4
+  expect break_in(lines.replace("?", each(notes))) == 4
 }
 
 test "a stray line ends the reading, but only between two lines of one session" {

@@ -4,7 +4,7 @@ import ./marks
 import ./summary { Summary, summarize }
 import ./transcript
 
-pub const remarks: List<Text> = ["", "=== response in 0.1s", "*** slow"]
+pub const notes: List<Text> = ["", "=== response in 0.1s", "*** slow"]
 
 // A summary borrows from the steps that lead to it, so it can only be lent.
 pub fn with_summary<T: Owned>(text: [u8], look: fn(Summary) -> T) -> T {

@@ -1,6 +1,6 @@
 // Writes the player's sessions as a transcript, and notes what each would give as two files.
 import ../summary { Summary }
-import ../transcript_helpers { remarks, with_summary }
+import ../transcript_helpers { notes, with_summary }
 import ../warnings { Warning }
 import ./findings { Mail, mail_in }
 import ./player { Logging, Opening, Plan, Play, Refusal, Script, play }
@@ -21,7 +21,7 @@ pub data Try {
   pace: Pace,
   style: Style,
   is_announced: Bool,  // Whether a "Connected to" line comes first.
-  has_remarks: Bool,
+  has_notes: Bool,
   ends_chunks: Bool,  // Whether the log ends its line after a chunk, though the client didn't.
 }
 
@@ -135,7 +135,7 @@ pub fn Logger.add(edit self, attempt: Try, entries: [Entry], unmarked: (Int, Str
       numbers.push(@lines.size)
     }
 
-    if attempt.has_remarks and not entry.is_in_message { @lines.push(remarks[at % remarks.size]) }
+    if attempt.has_notes and not entry.is_in_message { @lines.push(notes[at % notes.size]) }
   }
 
   var unpacked = as_two_files(first_line, client, server, client_lines, server_lines)

@@ -1,7 +1,7 @@
 // Compares what the program makes of a transcript with what the player did, and with two files.
 import sim
 import ../problems
-import ../transcript_helpers { remarks, with_summary }
+import ../transcript_helpers { notes, with_summary }
 import ./logger { Logger, Try, entries_of }
 import ./player { Answer, Logging, Plan, RecipientPlan }
 
@@ -76,7 +76,7 @@ fn after_first_message(answer: Answer, plan: Plan) -> Try {
     pace: :batched,
     style: :plain,
     is_announced: false,
-    has_remarks: false,
+    has_notes: false,
     ends_chunks: true,
   }
 }
@@ -110,7 +110,7 @@ test "a text that opens with a stand-in's words is read as two files would be" (
   second: Try,
 ) {
   entries = entries_of(first.played(logging: first.plans.map(_ => Logging.lookalike)), first)
-  text = if Sim.below(3) == 0 { "wrapped" } else { sim.one_of(remarks) }
+  text = if Sim.below(3) == 0 { "wrapped" } else { sim.one_of(notes) }
   var logger = Logger {}
   logger.add(first, entries, (1 + Sim.below(entries.size), text))
   logger.add(second, entries_of(second.played(), second))
@@ -145,7 +145,7 @@ test "an unmarked line is skipped, or ends the reading of its own session" (
   second: Try,
 ) {
   entries = entries_of(first.played(), first)
-  text = if Sim.below(3) == 0 { "wrapped" } else { sim.one_of(remarks) }
+  text = if Sim.below(3) == 0 { "wrapped" } else { sim.one_of(notes) }
   var logger = Logger {}
   logger.add(first, entries, (1 + Sim.below(entries.size - 1), text))
   logger.add(second, entries_of(second.played(), second))
