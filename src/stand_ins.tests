@@ -1,5 +1,5 @@
 import ./helpers { wire }
-import ./transcript_helpers { messages_in, notes }
+import ./transcript_helpers { messages_in, notes, with_summary }
 
 // The lines start at the transcript's third.
 fn after_354(lines: Str) -> Text { messages_in(wire("C: DATA|S: 354|{lines}")) }
@@ -29,6 +29,14 @@ test "a stand-in's words are text unless they come first after a DATA and its 35
   expect messages_in(wire("C: DATA|C: #|S: 354|S: 250")) == "[#|] 250, cut_message at 2"
   expect messages_in(wire("C: DATA|S: 554|C: #")).starts_with("[#|] 554")
   expect messages_in(wire("C: BDAT 15 LAST|C: #|S: 250")) == "[#|] 250"
+}
+
+test "a stand-in's words end no message if the 354 didn't follow a DATA" {
+  // After a stand-in, the STARTTLS would be a command, and the 220 would answer it.
+  (command, first_lines) = each(("DATA", "1"), ("NOOP", "1 6"))
+  log = wire("C: {command}|S: 354|C: 12 lines sent|S: 552|C: STARTTLS|S: 220")
+  found = with_summary(log, summary => summary.sections.map(it => "{it.first_line}").join(" "))
+  expect found == first_lines
 }
 
 test "a stand-in with no reply has a warning at its line" {
